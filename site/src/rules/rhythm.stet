@@ -1,0 +1,53 @@
+// A rhythm is what stands on each table in a ring of sixteen.
+
+pub const table_count = 16
+pub const tables_per_beat = 4
+
+// A table's place in the ring. People see these numbered from 1.
+pub type Place = Int where 0 <= it < table_count
+
+pub table Piece | label: Str {
+  plate         | "Plate"
+  saucer        | "Saucer"
+  tumbler       | "Tumbler"
+  wine          | "Wine glass"
+  flute         | "Flute"
+}
+
+pub table Accent | strength: Int {
+  soft           | 1
+  medium         | 2
+  strong         | 3
+}
+
+pub data Setting { piece: Piece, accent: Accent }
+
+pub data Rhythm { tables: List<Setting?> } where tables.size == table_count
+
+pub fn Rhythm.bare() -> Rhythm { Rhythm { tables: List.filled(table_count, none) } }
+
+pub fn Rhythm.piece_count(self) -> Int { @tables.count(setting => setting is not none) }
+
+// Presses a table with a piece in hand, or with none to clear it.
+pub fn Rhythm.press(edit self, place: Place, in_hand: Piece?) {
+  claim every other in 0..table_count { other == place or @tables[other] == old @tables[other] }
+  claim if @tables[place] is some(setting) { in_hand == setting.piece }
+
+  @tables[place] = after_press(@tables[place], in_hand)
+}
+
+// A new piece starts strong, and each further press weakens it until it's gone.
+fn after_press(before: Setting?, in_hand: Piece?) -> Setting? {
+  piece = try in_hand
+  if before is some(setting) and setting.piece == piece {
+    return Setting { piece, accent: try weaker(setting.accent) }
+  }
+
+  Setting { piece, accent: :strong }
+}
+
+table weaker(accent: Accent) -> Accent? {
+  :strong => :medium
+  :medium => :soft
+  :soft   => none
+}
