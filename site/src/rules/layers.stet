@@ -1,0 +1,90 @@
+// How the five copies of the rhythm move, in whole numbers, so that nothing can drift.
+//
+// Each layer rides a ring, and each ring turns twice as fast as the one before it. After one
+// doubling, every layer has reached the next ring's speed and takes its place. The fastest starts
+// again as the slowest.
+//
+// Time is counted in ticks. In one tick, one table of the fastest ring passes the spoon, so the
+// ticks get shorter as a doubling goes on. timing.stet turns them into seconds.
+
+pub const layer_count = 5
+
+pub table Layer | label: Str {
+  amber         | "Amber"
+  rose          | "Rose"
+  violet        | "Violet"
+  sky           | "Sky"
+  jade          | "Jade"
+}
+
+// Ring 0 is the slowest.
+pub type Ring = Int where 0 <= it < layer_count
+
+// How long the tempo takes to double.
+pub table Pace | seconds: Int {
+  frantic      | 8
+  brisk        | 16
+  leisurely    | 32
+}
+
+// A notch is how far the slowest ring turns in a tick.
+pub const notches_per_table = 16
+
+pub table notches_per_tick(ring: Ring) -> Int {
+  0    => 1
+  1    => 2
+  2    => 4
+  3    => 8
+  else => 16
+}
+
+// A longer doubling has more ticks, so that every pace covers the same tempos.
+pub fn Pace.ticks(self) -> Int { 32 * @seconds }
+
+pub fn Layer.ring_after(self, doublings: Size) -> Ring { (Int(self) + doublings) % layer_count }
+
+pub fn Layer.ring_at(self, pace: Pace, tick: Size) -> Ring { @ring_after(tick / pace.ticks()) }
+
+// The layer that is one doubling further on.
+pub fn Layer.ahead(self) -> Layer { Layer.all[(Int(self) + 1) % layer_count] }
+
+// How far a layer has turned, in notches. It's counted as if the layer had been accelerating
+// forever, which makes it proportional to the layer's speed.
+pub fn Layer.position(self, pace: Pace, tick: Size) -> Int {
+  (pace.ticks() + tick % pace.ticks()) * notches_per_tick(@ring_at(pace, tick))
+}
+
+// A layer's mileage is its position in tables. This is the mileage with which it enters.
+pub fn Pace.first_mileage(self) -> Int { @ticks() / notches_per_table }
+
+// At every tick, the faster of two neighbors has turned exactly twice as far.
+pub proof fn neighbors_run_two_to_one(pace: Pace, tick: Size, slower: Layer, faster: Layer) {
+  require faster.ring_at(pace, tick) == slower.ring_at(pace, tick) + 1
+
+  claim faster.position(pace, tick) == 2 * slower.position(pace, tick)
+}
+
+pub proof fn no_ring_is_shared(pace: Pace, tick: Size, one: Layer, other: Layer) {
+  claim one == other or one.ring_at(pace, tick) != other.ring_at(pace, tick)
+}
+
+// No layer stalls or jumps, even as it changes rings. Only the one that starts again is let off.
+pub proof fn layers_turn_smoothly(pace: Pace, tick: Size, next: Size, layer: Layer) {
+  require next == tick + 1
+
+  spec ring = layer.ring_at(pace, tick)
+  spec starts_again = ring == layer_count - 1 and layer.ring_at(pace, next) == 0
+  claim starts_again
+    or layer.position(pace, next) == layer.position(pace, tick) + notches_per_tick(ring)
+}
+
+pub proof fn each_layer_takes_the_next_ones_place(
+  pace: Pace,
+  tick: Size,
+  later: Size,
+  layer: Layer,
+) {
+  require later == tick + pace.ticks()
+
+  claim layer.position(pace, later) == layer.ahead().position(pace, tick)
+}
