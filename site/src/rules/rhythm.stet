@@ -6,6 +6,8 @@ pub const tables_per_beat = 4
 // A table's place in the ring. People see these numbered from 1.
 pub type Place = Int where 0 <= it < table_count
 
+pub const places: List<Place> = [0, 1, 2, 3, 4, 5, 6, 7, 8, 9, 10, 11, 12, 13, 14, 15]
+
 pub table Piece | label: Str {
   plate         | "Plate"
   saucer        | "Saucer"

@@ -1,0 +1,60 @@
+// Which tables a crowded layer keeps. Thinning only chooses among tables, and knows nothing of
+// time.
+import ./layers { Pace }
+import ./rhythm { Place, Rhythm, places, table_count }
+
+pub const lowest_limit = 3
+pub const highest_limit = 16
+
+// The most hits a second that one layer may play, averaged over a turn.
+pub type HitLimit = Int where lowest_limit <= it <= highest_limit
+
+// Among equal accents, the downbeat lasts longest, then the half bar, and so on down to the
+// offbeats. No two weights are the same, so there's never a tie.
+const weight_in_bar = [15, 0, 8, 4, 12, 2, 10, 6, 14, 1, 9, 5, 13, 3, 11, 7]
+
+// A turn takes this many doublings, divided by the layer's mileage. It's 16 / ln 2, rounded down.
+const turn_time_factor = 23
+
+// How many hits fit in one turn of a layer.
+pub fn capacity(limit: HitLimit, pace: Pace, mileage: Int) -> Int {
+  require mileage > 0
+
+  limit * turn_time_factor * pace.seconds / mileage
+}
+
+fn priority(rhythm: Rhythm, place: Place) -> Int {
+  setting = rhythm.tables[place] else return 0
+  setting.accent.strength * table_count + weight_in_bar[place]
+}
+
+// How many tables would be kept in preference to this one.
+fn rank(rhythm: Rhythm, place: Place) -> Int {
+  places.count(other => priority(rhythm, other) > priority(rhythm, place))
+}
+
+pub fn is_kept(rhythm: Rhythm, place: Place, room: Int) -> Bool {
+  rhythm.tables[place] is not none and rank(rhythm, place) < room
+}
+
+// Once an accent has been dropped, no weaker one is kept, then or when there's even less room.
+pub proof fn weak_accents_go_first(
+  rhythm: Rhythm,
+  weak: Place,
+  strong: Place,
+  room: Int,
+  less_room: Int,
+) {
+  require less_room <= room
+  require rhythm.tables[weak] is some(a)
+    and rhythm.tables[strong] is some(b)
+    and a.accent.strength < b.accent.strength
+
+  claim if is_kept(rhythm, weak, less_room) { is_kept(rhythm, strong, room) }
+}
+
+pub proof fn a_roomy_layer_keeps_everything(rhythm: Rhythm, place: Place, room: Int) {
+  require room >= table_count
+
+  claim is_kept(rhythm, place, room) == (rhythm.tables[place] is not none)
+}
