@@ -1,0 +1,81 @@
+// What the spoon strikes at each tick.
+import ./layers { Layer, Pace, notches_per_table }
+import ./rhythm { Place, Rhythm, Setting, table_count }
+import ./thinning { HitLimit }
+
+pub data Tune { rhythm: Rhythm, pace: Pace = :brisk, limit: HitLimit = 7 }
+
+// All that can be heard of a hit follows from these fields. Which layer played it isn't one of
+// them.
+pub data Hit { mileage: Int, place: Place, setting: Setting }
+
+// What any layer plays when it reaches this mileage.
+pub fn Tune.hit_at_mileage(self, mileage: Int) -> Hit? {
+  require mileage > 0
+
+  place = mileage % table_count
+  setting = try @rhythm.tables[place]
+  if not @keeps(place, mileage) { return none }
+  Hit { mileage, place, setting }
+}
+
+pub fn Tune.keeps(self, place: Place, mileage: Int) -> Bool {
+  thinning.is_kept(@rhythm, place, thinning.capacity(@limit, @pace, mileage))
+}
+
+pub fn Tune.hit_at(self, layer: Layer, tick: Size) -> Hit? {
+  position = layer.position(@pace, tick)
+  if position % notches_per_table != 0 { return none }
+  @hit_at_mileage(position / notches_per_table)
+}
+
+// A doubling later, the same hits are played, with none added and none lost.
+pub proof fn a_doubling_changes_nothing(
+  tune: Tune,
+  tick: Size,
+  later: Size,
+  layer: Layer,
+  other: Layer,
+) {
+  require later == tick + tune.pace.ticks()
+
+  claim tune.hit_at(layer, later) == tune.hit_at(layer.ahead(), tick)
+  claim layer == other or layer.ahead() != other.ahead()
+
+  layers.each_layer_takes_the_next_ones_place(tune.pace, tick, later, layer)
+}
+
+// Whatever the limit, a hit comes exactly as its own table passes the spoon, and is that table's
+// piece.
+pub proof fn no_hit_is_shifted(tune: Tune, layer: Layer, tick: Size) {
+  spec at_spoon = layer.position(tune.pace, tick) % (table_count * notches_per_table)
+  claim if tune.hit_at(layer, tick) is some(hit) {
+    at_spoon == hit.place * notches_per_table and tune.rhythm.tables[hit.place] == hit.setting
+  }
+}
+
+// What's played under a tight limit is played under a looser one too, at the same tick.
+pub proof fn thinning_only_removes(tight: Tune, loose: Tune, layer: Layer, tick: Size) {
+  require tight.rhythm == loose.rhythm, tight.pace == loose.pace, tight.limit <= loose.limit
+
+  claim if tight.hit_at(layer, tick) is some(hit) { loose.hit_at(layer, tick) == hit }
+}
+
+// Once a layer has skipped an accent, it plays no weaker one for the rest of its life.
+pub proof fn nothing_weaker_follows_a_skip(tune: Tune, mileage: Int, later: Int) {
+  require 0 < mileage <= later, tune.hit_at_mileage(mileage) is none
+
+  claim if tune.rhythm.tables[mileage % table_count] is some(skipped)
+      and tune.hit_at_mileage(later) is some(hit) {
+    hit.setting.accent.strength >= skipped.accent.strength
+  }
+}
+
+// The slowest ring is never thinned, so every piece that's laid gets struck.
+pub proof fn every_piece_is_struck(tune: Tune, layer: Layer, tick: Size, place: Place) {
+  require layer.ring_at(tune.pace, tick) == 0, tune.rhythm.tables[place] is not none
+  require layer.position(tune.pace, tick) % (table_count * notches_per_table)
+    == place * notches_per_table
+
+  claim tune.hit_at(layer, tick) is not none
+}
