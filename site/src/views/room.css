@@ -1,0 +1,22 @@
+.room {
+  display: grid;
+  border-radius: 50%;
+  background: radial-gradient(closest-side, #e08a5c 84%, #6b3a6b 91%, #2a1c45 97%, transparent);
+  user-select: none;
+}
+
+.room > :global(svg) { grid-area: 1 / 1; width: 100%; height: auto }
+
+/* With a layer of its own, the floor can turn without the city being painted again. */
+.floor { will-change: transform }
+
+.wall { fill: none; stroke: var(--brass); stroke-width: 11 }
+.windows { fill: none; stroke: #1d1738; stroke-width: 6; stroke-dasharray: 9 1 }
+
+.carpet { fill: none; stroke: #63203a; stroke-width: 27 }
+.rail { fill: none; stroke: var(--hem, var(--brass)); stroke-width: 0.5 }
+.chairs { fill: none; stroke: #22101b; stroke-width: 15; stroke-linecap: round }
+
+.spoon { pointer-events: none }
+.hub { fill: #1f1226; stroke: var(--brass); stroke-width: 2.5 }
+.sunburst { fill: none; stroke: var(--brass); stroke-width: 18; stroke-dasharray: 1 9; opacity: 0.6 }
