@@ -54,8 +54,11 @@ pub fn Layer.position(self, pace: Pace, tick: Size) -> Int {
   (pace.ticks() + tick % pace.ticks()) * notches_per_tick(@ring_at(pace, tick))
 }
 
-// A layer's mileage is its position in tables. This is the mileage with which it enters.
-pub fn Pace.first_mileage(self) -> Int { @ticks() / notches_per_table }
+// A layer's position in whole tables. It gets furthest at the end of a leisurely life.
+pub type Mileage = Int where 1 <= it <= 2048
+
+// The mileage with which a layer enters.
+pub fn Pace.first_mileage(self) -> Mileage { @ticks() / notches_per_table }
 
 // At every tick, the faster of two neighbors has turned exactly twice as far.
 pub proof fn neighbors_run_two_to_one(pace: Pace, tick: Size, slower: Layer, faster: Layer) {

@@ -1,5 +1,5 @@
 // What the spoon strikes at each tick.
-import ./layers { Layer, Pace, notches_per_table }
+import ./layers { Layer, Mileage, Pace, notches_per_table }
 import ./rhythm { Place, Rhythm, Setting, table_count }
 import ./thinning { HitLimit }
 
@@ -7,19 +7,17 @@ pub data Tune { rhythm: Rhythm, pace: Pace = :brisk, limit: HitLimit = 7 }
 
 // All that can be heard of a hit follows from these fields. Which layer played it isn't one of
 // them.
-pub data Hit { mileage: Int, place: Place, setting: Setting }
+pub data Hit { mileage: Mileage, place: Place, setting: Setting }
 
 // What any layer plays when it reaches this mileage.
-pub fn Tune.hit_at_mileage(self, mileage: Int) -> Hit? {
-  require mileage > 0
-
+pub fn Tune.hit_at_mileage(self, mileage: Mileage) -> Hit? {
   place = mileage % table_count
   setting = try @rhythm.tables[place]
   if not @keeps(place, mileage) { return none }
   Hit { mileage, place, setting }
 }
 
-pub fn Tune.keeps(self, place: Place, mileage: Int) -> Bool {
+pub fn Tune.keeps(self, place: Place, mileage: Mileage) -> Bool {
   thinning.is_kept(@rhythm, place, thinning.capacity(@limit, @pace, mileage))
 }
 
@@ -61,9 +59,10 @@ pub proof fn thinning_only_removes(tight: Tune, loose: Tune, layer: Layer, tick:
   claim if tight.hit_at(layer, tick) is some(hit) { loose.hit_at(layer, tick) == hit }
 }
 
-// Once a layer has skipped an accent, it plays no weaker one for the rest of its life.
-pub proof fn nothing_weaker_follows_a_skip(tune: Tune, mileage: Int, later: Int) {
-  require 0 < mileage <= later, tune.hit_at_mileage(mileage) is none
+// If a layer skips an accent, it plays no weaker one in that turn, or in any later turn.
+pub proof fn nothing_weaker_follows_a_skip(tune: Tune, mileage: Mileage, later: Mileage) {
+  require mileage / table_count <= later / table_count
+  require tune.hit_at_mileage(mileage) is none
 
   claim if tune.rhythm.tables[mileage % table_count] is some(skipped)
       and tune.hit_at_mileage(later) is some(hit) {

@@ -1,6 +1,6 @@
 // Which tables a crowded layer keeps. Thinning only chooses among tables, and knows nothing of
 // time.
-import ./layers { Pace }
+import ./layers { Mileage, Pace }
 import ./rhythm { Place, Rhythm, places, table_count }
 
 pub const lowest_limit = 3
@@ -16,11 +16,11 @@ const weight_in_bar = [15, 0, 8, 4, 12, 2, 10, 6, 14, 1, 9, 5, 13, 3, 11, 7]
 // A turn takes this many doublings, divided by the layer's mileage. It's 16 / ln 2, rounded down.
 const turn_time_factor = 23
 
-// How many hits fit in one turn of a layer.
-pub fn capacity(limit: HitLimit, pace: Pace, mileage: Int) -> Int {
-  require mileage > 0
-
-  limit * turn_time_factor * pace.seconds / mileage
+// How many hits fit in the turn that a layer is making. It goes by the speed at the turn's end, so
+// the whole turn stays under the limit, and keeps the same tables throughout.
+pub fn capacity(limit: HitLimit, pace: Pace, mileage: Mileage) -> Int {
+  end_of_turn = (mileage / table_count + 1) * table_count
+  limit * turn_time_factor * pace.seconds / end_of_turn
 }
 
 fn priority(rhythm: Rhythm, place: Place) -> Int {

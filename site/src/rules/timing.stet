@@ -3,7 +3,7 @@
 // *Progress* is how many doublings have gone by since the start. A layer's *age* is how many have
 // gone by since it entered, from 0 up to 5.
 import math { pi }
-import ./layers { Layer, Pace, layer_count }
+import ./layers { Layer, Mileage, Pace, layer_count }
 import ./rhythm { tables_per_beat }
 
 pub const lifetime = F64(layer_count)
@@ -34,7 +34,7 @@ pub fn age_of(layer: Layer, progress: F64) -> F64 {
   F64(layer.ring_after(whole_doublings(progress))) + (progress - progress.floor())
 }
 
-pub fn age_at_mileage(pace: Pace, mileage: Int) -> F64 {
+pub fn age_at_mileage(pace: Pace, mileage: Mileage) -> F64 {
   (F64(mileage) / F64(pace.first_mileage())).log2()
 }
 

@@ -1,0 +1,30 @@
+// How a hit sounds.
+import ./layers { Pace }
+import ./rhythm { Accent, Piece }
+import ./score { Hit }
+import ./timing
+
+// `damping` is the seconds in which the note is hushed to 1/e, and `pan` runs from -1 on the left
+// to 1 on the right.
+pub data Note { piece: Piece, loudness: F64, damping: F64, pan: F64 }
+
+// A note rings for about this many tables, so that fast layers stay crisp.
+const tables_of_ringing = 3.0
+
+const stereo_width = 0.8
+
+pub table accent_loudness(accent: Accent) -> F64 {
+  :soft   => 0.3
+  :medium => 0.58
+  :strong => 1.0
+}
+
+pub fn note_for(hit: Hit, pace: Pace) -> Note {
+  age = timing.age_at_mileage(pace, hit.mileage)
+  Note {
+    piece: hit.setting.piece,
+    loudness: accent_loudness(hit.setting.accent) * timing.volume(age),
+    damping: tables_of_ringing / timing.tables_per_second(age),
+    pan: stereo_width * (age / timing.lifetime - 0.5),
+  }
+}

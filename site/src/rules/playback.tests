@@ -1,0 +1,86 @@
+import math { pi }
+import ./layers { Pace }
+import ./menu { Dish }
+import ./notation
+import ./thinning { HitLimit }
+
+fn cues_between(tune: Tune, from: F64, until: F64) -> List<Cue> {
+  var playback = Playback(tune, 0.0, 0.0)
+  playback.take_cues(from, until)
+}
+
+test "a lone plate is struck when Risset's formula says, and as loudly" (pace: Pace) {
+  tune = Tune { rhythm: notation.known("------p3 -------- -------- --------"), pace }
+  doubling = F64(pace.seconds)
+
+  // A copy that starts at table n reaches table m after log2(m / n) doublings.
+  var expected = List<(F64, F64)>()
+  for copy_number in 0..5 {
+    start = 2 * pace.seconds * 2.pow(copy_number)
+    for reached in start + 3..2 * start by 16 {
+      part = (F64(reached) / F64(start)).log2()
+      expected.push((part * doubling, 0.5 - 0.5 * (0.4 * pi * (F64(copy_number) + part)).cos()))
+    }
+  }
+
+  cues = cues_between(tune, 0.0, doubling)
+  expect cues.size == expected.size
+  for (time, loudness) in expected {
+    expect cues.any(
+      cue => cue.time.is_near(time, 1e-9) and cue.note.loudness.is_near(loudness, 1e-9)
+    )
+  }
+}
+
+test "every doubling sounds like the first, even days later" (tune: Tune, doublings: u16) {
+  length = F64(tune.pace.seconds)
+  start = length * F64(doublings)
+
+  // Notes that share an instant come in no special order, but each has a pan of its own.
+  first = cues_between(tune, 0.0, length).sorted_by(cue => cue.note.pan)
+  later = cues_between(tune, start, start + length).sorted_by(cue => cue.note.pan)
+  expect later.map(cue => cue.note) == first.map(cue => cue.note)
+  for index, cue in later { expect (cue.time - start).is_near(first[index].time, 1e-6) }
+}
+
+test "taking cues in pieces loses none, and repeats none" (tune: Tune, gaps: List<u8>) {
+  var playback = Playback(tune, 0.0, 0.0), now = 0.0
+  var taken = playback.take_cues(now, now + 1.0)
+  for gap in gaps {
+    now += F64(gap) / 300.0
+    taken.extend(playback.take_cues(now, now + 1.0))
+  }
+
+  expect taken == cues_between(tune, 0.0, now + 1.0)
+}
+
+test "after a stall, the missed hits are dropped and the rest are on time" {
+  tune = Tune { rhythm: Dish.house.rhythm() }
+  var playback = Playback(tune, 0.0, 0.0)
+  _ = playback.take_cues(0.0, 1.0)
+  resumed = playback.take_cues(5.0, 6.0)
+  expect not resumed.is_empty()
+  expect resumed == cues_between(tune, 0.0, 6.0).filter(cue => cue.time >= 5.0)
+}
+
+test "thinning leaves the other cues exactly as they were" (pace: Pace) {
+  rhythm = Dish.rush.rhythm()
+  thick = cues_between(Tune { rhythm, pace, limit: 16 }, 0.0, 4.0)
+  thin = cues_between(Tune { rhythm, pace, limit: 3 }, 0.0, 4.0)
+  expect 0 < thin.size < thick.size / 2
+  expect thin.all(cue => thick.has(cue))
+}
+
+test "no turn of a layer has more hits a second than the limit" (
+  pace: Pace,
+  limit: HitLimit,
+  dish: Dish,
+) {
+  tune = Tune { rhythm: dish.rhythm(), pace, limit }
+  for start in pace.first_mileage()..32 * pace.first_mileage() by 16 {
+    hits =
+      List.filled_by(16, place => tune.hit_at_mileage(start + place)).count(hit => hit is not none)
+    seconds = F64(pace.seconds) * (F64(start + 16) / F64(start)).log2()
+    expect F64(hits) / seconds <= F64(limit)
+  }
+}
