@@ -1,6 +1,10 @@
 import icons { Icon }
+import widgets/toasts
 import ./state/player
+import ./state/speaker { Speaker, WebSpeaker }
 import ./views/room { Room }
+
+with Speaker = WebSpeaker {}
 
 view Page() {
   <main class="dark restaurant">
@@ -12,6 +16,7 @@ view Page() {
     <div class="controls">
       <div class="transport"><PlayButton/></div>
     </div>
+    <toasts.ToastList/>
   </main>
 }
 

@@ -1,16 +1,13 @@
-import test_tabs { css, open_tab, wait }
+// These run with the browser's own audio. The other page tests listen through a fake speaker.
+import test_tabs { open_tab, wait }
 
 with test_tabs
 
-test "the room turns until it's paused" {
+test "the real speaker starts, pauses and starts again" {
   tab = open_tab("/")
-  ring = css(".ring[data-layer=rose]")
-  expect tab.attribute(ring, "transform") == "scale(3.7500) rotate(-0.00)"
-  tab.click("Start the room")
-  wait(1s)
-  tab.click("Pause")
-  paused = tab.attribute(ring, "transform")
-  expect paused != "scale(3.7500) rotate(-0.00)"
-  wait(1s)
-  expect tab.attribute(ring, "transform") == paused
+  for _ in 0..2 {
+    tab.click("Start the room")
+    wait(300ms)
+    tab.click("Pause")
+  }
 }

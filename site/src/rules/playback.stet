@@ -13,9 +13,8 @@ pub fn Playback.new(tune: Tune, start_time: F64, start_progress: F64) -> Playbac
   Playback { tune, start_time, start_progress, next_tick }
 }
 
-// Until the start time, this stands still.
 pub fn Playback.progress_at(self, time: F64) -> F64 {
-  @start_progress + max(time - @start_time, 0.0) / F64(@tune.pace.seconds)
+  @start_progress + (time - @start_time) / F64(@tune.pace.seconds)
 }
 
 // Each time is worked out from the start, and not from the hit before, so errors don't add up.
@@ -25,7 +24,7 @@ fn Playback.time_of(self, tick: Size) -> F64 {
 }
 
 fn Playback.first_tick_from(self, time: F64) -> Size {
-  timing.first_tick_from(@tune.pace, @progress_at(time))
+  timing.first_tick_from(@tune.pace, @progress_at(max(time, @start_time)))
 }
 
 // Returns the cues before `until` that haven't been taken yet. If the caller has fallen behind,

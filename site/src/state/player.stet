@@ -1,18 +1,63 @@
-// Whether the room is turning, and how far it has got.
+// Whether the room is turning, and how far it has got. The picture follows the speaker's clock.
+import widgets/toasts
+import ../rules/playback { Playback }
 import ./editor
+import ./speaker { Speaker }
+
+// The speaker needs this many seconds' notice to start a note on time.
+const notice = 0.06
+
+// Notes are queued this many seconds ahead, since a hidden tab may only wake once a second.
+const lookahead = 1.5
 
 pub var is_playing = false
 pub var progress = 0.0
 
-pub fn toggle() { @is_playing = not @is_playing }
+var current: Playback? = none
 
-task turn {
+pub fn toggle() {
+  if @is_playing { pause() } else { play() }
+}
+
+pub fn play() {
+  @is_playing = Speaker.wake()
+  if not @is_playing { toasts.show("This browser can't make sound.", kind: :error) }
+}
+
+fn pause() {
+  @progress = cut_off(Speaker.now() + notice)
+  @is_playing = false
+}
+
+// Ends the current playback at `time`, and returns the progress from which to carry on.
+fn cut_off(time: F64) -> F64 {
+  Speaker.cancel_from(time)
+  ended = @current.take() else return @progress
+  ended.progress_at(time)
+}
+
+task queue_notes {
+  run while @is_playing
+  restart on editor.tune
+
+  start_time = Speaker.now() + notice
+  var playing = Playback(editor.tune, start_time, cut_off(start_time))
+  @current = playing
+  loop {
+    now = Speaker.now()
+    for cue in playing.take_cues(now, now + lookahead) { Speaker.play(cue) }
+    await sleep(200ms)
+  }
+}
+
+task follow_sound {
   run while @is_playing
 
-  var last_frame = await Window.next_frame()
   loop {
-    now = await Window.next_frame()
-    @progress += (now - last_frame) / 1000.0 / F64(editor.tune.pace.seconds)
-    last_frame = now
+    _ = await Window.next_frame()
+    playing = @current else continue
+
+    // The room waits for the first notes to reach the ear, and never turns back.
+    @progress = max(@progress, playing.progress_at(Speaker.heard_time()))
   }
 }

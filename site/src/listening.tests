@@ -1,0 +1,57 @@
+// A speaker for page tests, which remembers what it was asked to play.
+import test_tabs { wait }
+import ./rules/playback { Cue, Playback }
+import ./rules/score { Tune }
+import ./state/speaker { Speaker }
+
+pub port Ear {
+  // The cues that have started, and weren't taken back first.
+  heard() -> List<Cue>
+}
+
+pub data FakeSpeaker { born: Moment, cues: List<Cue> = [] }
+
+pub fn FakeSpeaker.new() -> FakeSpeaker { FakeSpeaker { born: Clock.now() } }
+
+fn FakeSpeaker.seconds(self) -> F64 { F64((Clock.now() - @born).ms()) / 1000.0 }
+
+pub FakeSpeaker is Speaker {
+  fn wake(self) -> Bool { true }
+  fn now(self) -> F64 { @seconds() }
+  fn heard_time(self) -> F64 { @seconds() }
+
+  fn play(edit self, cue: Cue) {
+    if cue.time < @seconds() { panic("a cue came too late to be played on time") }
+    @cues.push(cue)
+  }
+
+  fn cancel_from(edit self, time: F64) { @cues.retain(cue => cue.time < time) }
+}
+
+pub FakeSpeaker is Ear {
+  fn heard(self) -> List<Cue> {
+    now = @seconds()
+    @cues.filter(cue => cue.time <= now)
+  }
+}
+
+// The player gives the speaker this much notice, so it's when the first note sounds.
+pub const first_note = 0.06
+
+// What a tune plays, undisturbed, up to a time on the speaker's clock.
+pub fn undisturbed(tune: Tune, until: F64) -> List<Cue> {
+  var playing = Playback(tune, first_note, 0.0)
+  playing.take_cues(0.0, until)
+}
+
+pub fn expect_same(heard: [Cue], expected: [Cue]) {
+  expect not heard.is_empty()
+  expect heard.map(cue => cue.note) == expected.map(cue => cue.note)
+  for index, cue in heard { expect cue.time.is_near(expected[index].time, 1e-9) }
+}
+
+// The fake speaker's clock only catches up with the page's when a wait ends, so this waits in
+// steps.
+pub fn listen(time: Duration) {
+  for _ in 0..time.ms() / 250 { wait(250ms) }
+}

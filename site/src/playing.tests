@@ -1,0 +1,76 @@
+import test_tabs { BrowserTab, css, open_tab }
+import ./listening { Ear, FakeSpeaker, expect_same, listen, undisturbed }
+import ./rules/menu { Dish }
+import ./rules/score { Tune }
+import ./state/speaker { Speaker }
+
+with test_tabs, Speaker, Ear = FakeSpeaker()
+
+const house = Tune { rhythm: Dish.house.rhythm() }
+
+fn ring_transform(tab: BrowserTab, layer: Str) -> Text? {
+  tab.attribute(css(".ring[data-layer={layer}]"), "transform")
+}
+
+test "the page is silent until it's started, and then plays on past a doubling" {
+  tab = open_tab("/")
+  tab.set_frame_rate(2)
+  expect Speaker.play.calls.is_empty()
+  tab.click("Start the room")
+  listen(20s)
+  expect_same(Ear.heard(), undisturbed(house, 20.0))
+}
+
+test "a pause is silent and still, and no note is lost or repeated across it" {
+  tab = open_tab("/")
+  tab.click("Start the room")
+  listen(2s)
+  tab.click("Pause")
+  paused = ring_transform(tab, "rose")
+  listen(3s)
+  expect ring_transform(tab, "rose") == paused
+  expect Ear.heard().all(cue => cue.time < 2.07)
+  tab.click("Start the room")
+  listen(2s)
+  expect Ear.heard().map(cue => cue.note) == undisturbed(house, 4.0).map(cue => cue.note)
+}
+
+test "hammering the button doesn't double the sound" {
+  tab = open_tab("/")
+  for _ in 0..5 { tab.click(css(".play")) }
+  listen(2s)
+  expect_same(Ear.heard(), undisturbed(house, 2.0))
+}
+
+test "a hidden tab goes on playing" {
+  tab = open_tab("/")
+  tab.click("Start the room")
+  tab.hide()
+  listen(10s)
+  expect_same(Ear.heard(), undisturbed(house, 10.0))
+}
+
+test "each ring turns twice as far as the one outside it, and then takes the next one's place" {
+  tab = open_tab("/")
+  tab.set_frame_rate(2)
+  violet_at_start = ring_transform(tab, "violet")
+  tab.click("Start the room")
+  listen(8s)
+  tab.click("Pause")
+
+  // In half a doubling, Amber passes 32 × (√2 − 1) tables of 22.5 degrees.
+  expect ring_transform(tab, "amber") == "scale(4.3301) rotate(-298.23)"
+  expect ring_transform(tab, "rose") == "scale(3.2476) rotate(-236.47)"
+  expect ring_transform(tab, "violet") == "scale(2.4357) rotate(-112.94)"
+  tab.click("Start the room")
+  listen(8s)
+  tab.click("Pause")
+  expect ring_transform(tab, "rose") == violet_at_start
+}
+
+test "a browser with no sound says so" {
+  tab = open_tab("/")
+  Speaker.wake.answer_next(false)
+  tab.click("Start the room")
+  expect tab.is_visible("This browser can't make sound.") and tab.is_visible("Start the room")
+}
