@@ -38,6 +38,16 @@ h1 + p { margin-top: 0.25rem; color: var(--quiet) }
 .play { min-width: 11rem; height: 2.9rem; border-radius: 2rem; background: var(--brass); color: var(--night); font-size: 1rem; font-weight: 600 }
 .play:hover { background: #ecc27c }
 
+.panel { display: grid; gap: 0.65rem; padding: 0.8rem 1rem 1rem; border: 1px solid var(--line); border-radius: 16px; background: var(--panel) }
+.panel > header { display: flex; align-items: center; justify-content: space-between }
+.panel :is(h2, p) { margin: 0 }
+h2 { font-size: 1.25rem; font-weight: 400 }
+.hint { color: var(--quiet); font-size: 0.8rem }
+
+.panel button:not(.plain, .ghost) { border-color: var(--line); background: var(--night); color: var(--linen) }
+.panel button:not(.plain, .ghost):hover { background: var(--line) }
+.panel button:not(.plain, .ghost)[aria-pressed="true"] { border-color: var(--brass); background: var(--line) }
+
 @media (width < 58rem) {
   .restaurant { grid-template: "header" auto "stage" auto "controls" 1fr / minmax(0, 36rem); padding: 0 1rem }
   .restaurant > header { padding: 1.25rem 0 0.5rem; text-align: center }

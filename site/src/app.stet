@@ -3,6 +3,7 @@ import widgets/toasts
 import ./state/player
 import ./state/speaker { Speaker, WebSpeaker }
 import ./views/room { Room }
+import ./views/tables { Tables }
 
 with Speaker = WebSpeaker {}
 
@@ -15,6 +16,7 @@ view Page() {
     <div class="stage"><Room/></div>
     <div class="controls">
       <div class="transport"><PlayButton/></div>
+      <Tables/>
     </div>
     <toasts.ToastList/>
   </main>

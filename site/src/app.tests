@@ -9,5 +9,6 @@ test "the real speaker starts, pauses and starts again" {
     tab.click("Start the room")
     wait(300ms)
     tab.click("Pause")
+    expect tab.is_visible("Start the room")
   }
 }

@@ -1,6 +1,7 @@
 // Rhythms to start from.
+import random
 import ./notation
-import ./rhythm { Rhythm }
+import ./rhythm { Piece, Place, Rhythm, Setting, places }
 
 pub table Dish | label: Str       | written: Str {
   house        | "House special"  | "p3--f1w2 s3--t2f1 p2--p3w1 s3--w2f1"
@@ -13,3 +14,26 @@ pub table Dish | label: Str       | written: Str {
 pub fn Dish.rhythm(self) -> Rhythm { notation.known(@written) }
 
 expect Dish.all.map(dish => dish.rhythm().piece_count()) == [12, 8, 7, 8, 16]
+
+// A rhythm by chance. Plates and saucers keep the beat, so that there's a pulse to follow, and
+// glasses are scattered between them.
+pub fn surprise(seed: u32) -> Rhythm {
+  var rng = random.new(seed), made = Rhythm.bare()
+  for place in places {
+    glass = glasses[rng.below(glasses.size)]
+    made.tables[place] = surprise_setting(place, glass, rng.below(6) + 1)
+  }
+
+  made
+}
+
+const glasses = [Piece.tumbler, :wine, :flute]
+
+table surprise_setting(place: Place, glass: Piece, die: Int) -> Setting? {
+  0                  | _ | _     => Setting { piece: :plate, accent: :strong }
+  8                  | _ | 1..=4 => Setting { piece: :plate, accent: :medium }
+  4 or 12            | _ | 1..=5 => Setting { piece: :saucer, accent: :strong }
+  2 or 6 or 10 or 14 | _ | 1..=4 => Setting { piece: glass, accent: :medium }
+  _                  | _ | 1..=2 => Setting { piece: glass, accent: :soft }
+  _                  | _ | _     => none
+}

@@ -15,7 +15,22 @@
 
 .carpet { fill: none; stroke: #63203a; stroke-width: 27 }
 .rail { fill: none; stroke: var(--hem, var(--brass)); stroke-width: 0.5 }
+.dining-table { cursor: pointer }
 .chairs { fill: none; stroke: #22101b; stroke-width: 15; stroke-linecap: round }
+
+.closed {
+  grid-area: 1 / 1;
+  place-self: end center;
+  max-width: 80%;
+  margin-bottom: 22%;
+  padding: 0.5rem 1rem;
+  border: 1px solid var(--brass);
+  border-radius: 10px;
+  background: var(--night);
+  text-align: center;
+  pointer-events: none;
+  z-index: 1;
+}
 
 .spoon { pointer-events: none }
 .hub { fill: #1f1226; stroke: var(--brass); stroke-width: 2.5 }

@@ -29,6 +29,9 @@ pub view Room() {
       <circle class="windows" r="432" pathLength="480"/>
       <Spoon/>
     </svg>
+    if editor.tune.rhythm.piece_count() == 0 {
+      <p class="closed" role="status">"The tables are bare, so the spoon has nothing to strike."</p>
+    }
   </div>
 }
 
@@ -59,8 +62,15 @@ fn table_transform(place: Place) -> Text {
   "rotate({F64(place) * degrees_per_table}) translate(0 -100) scale(0.23)"
 }
 
+// A moving table has gone before a click ends, and a pointerdown would take a finger's scroll for a
+// press. A mousedown comes at once for a mouse, and only after a tap for a finger.
 view DiningTable(place: Place, setting: Setting?) {
-  <g class="dining-table" data-table={place + 1} transform={table_transform(place)}>
+  <g
+    class="dining-table"
+    data-table={place + 1}
+    transform={table_transform(place)}
+    on.mousedown={if event.button == 0 { editor.press(place) }}
+  >
     <path class="chairs" d="M-59-15q-7 19 2 38M59-15q7 19-2 38"/>
     <TableTop setting={setting}/>
   </g>

@@ -1,0 +1,27 @@
+.tray { display: grid; grid-template-columns: repeat(6, 1fr); padding: 0.2rem; border-radius: 12px; background: var(--night) }
+.tables { display: grid; grid-template-columns: repeat(8, minmax(0, 1fr)); gap: 0.35rem 0 }
+
+.plain {
+  display: grid;
+  justify-items: center;
+  justify-content: stretch;
+  gap: 0.15rem;
+  color: var(--quiet);
+  font-size: 0.75rem;
+  white-space: nowrap;
+  touch-action: manipulation;
+}
+
+.tray button { padding: 0.35rem 0.1rem 0.2rem; border-radius: 10px }
+.tray svg { width: 2.1rem; height: 2.1rem }
+.tray [aria-pressed="true"] { background: var(--line); box-shadow: inset 0 0 0 1px var(--brass); color: var(--linen) }
+
+.tables button { padding: 0 6%; border-radius: 0 }
+.tables svg { width: 100%; height: auto; transition: scale 0.12s }
+.tables button:hover svg { scale: 1.08 }
+.tables b:not(:empty) { margin-left: 0.2em; color: var(--brass); letter-spacing: 0.05em }
+
+/* Four tables make a beat. */
+.tables button:nth-child(8n + 5) { box-shadow: -1px 0 var(--line) }
+
+.dishes { display: grid; grid-template-columns: repeat(auto-fit, minmax(7.5rem, 1fr)); gap: 0.35rem }

@@ -1,0 +1,103 @@
+// The sixteen tables laid out flat, where they hold still to be set.
+import icons { Icon }
+import ../rules/menu { Dish }
+import ../rules/rhythm { Piece, Place, Rhythm, Setting, places }
+import ../state/editor
+import ./tableware { TableTop }
+
+pub view Tables() {
+  <section class="panel" aria-labelledby="tables-title">
+    <header>
+      <h2 id="tables-title">"Set the tables"</h2>
+      <History/>
+    </header>
+    <Tray/>
+    <div class="tables">
+      for place in places {
+        <TableButton place={place} setting={editor.tune.rhythm.tables[place]}/>
+      }
+    </div>
+    <p class="hint">
+      if editor.in_hand is some(piece) {
+        "Press a table to lay a {piece.label.lower_ascii()}. Press again to soften it, until it's gone."
+      } else {
+        "Press a table to clear it."
+      }
+    </p>
+    <Menu/>
+  </section>
+}
+
+view History() {
+  <div>
+    <button
+      class="ghost icon small"
+      aria-label="Undo"
+      disabled={not editor.can_undo}
+      on.click={editor.step_back()}
+    >
+      <Icon name={icons.undo_2}/>
+    </button>
+    <button
+      class="ghost icon small"
+      aria-label="Redo"
+      disabled={not editor.can_redo}
+      on.click={editor.step_forward()}
+    >
+      <Icon name={icons.redo_2}/>
+    </button>
+    <button class="ghost small" on.click={editor.serve(Rhythm.bare())}>"Clear all"</button>
+  </div>
+}
+
+view Tray() {
+  <div class="tray" role="group" aria-label="What to lay">
+    for piece in Piece.all {
+      <button class="plain" aria-pressed={editor.in_hand == piece} on.click={editor.pick_up(piece)}>
+        <Picture setting={Setting { piece, accent: :strong }}/>
+        {piece.label}
+      </button>
+    }
+    <button class="plain" aria-pressed={editor.in_hand is none} on.click={editor.pick_up(none)}>
+      <Picture setting={none}/>
+      "Nothing"
+    </button>
+  </div>
+}
+
+view TableButton(place: Place, setting: Setting?) {
+  <button
+    class="plain"
+    aria-label="Table {place + 1}: {describe(setting)}"
+    on.click={editor.press(place)}
+  >
+    <Picture setting={setting}/>
+    <span>"{place + 1}" <b>{"•".repeat(setting?.accent.strength else 0)}</b></span>
+  </button>
+}
+
+fn describe(setting: Setting?) -> Text {
+  laid = setting else return "bare"
+  "{laid.accent.name} {laid.piece.label.lower_ascii()}"
+}
+
+view Picture(setting: Setting?) {
+  <svg viewBox="-53 -53 106 106" aria-hidden="true"><TableTop setting={setting}/></svg>
+}
+
+view Menu() {
+  <div class="dishes" role="group" aria-label="Ready-made rhythms">
+    for dish in Dish.all {
+      <button
+        class="small"
+        aria-pressed={editor.tune.rhythm == dish.rhythm()}
+        on.click={editor.serve(dish.rhythm())}
+      >
+        {dish.label}
+      </button>
+    }
+    <button class="small" on.click={editor.serve_surprise()}>
+      <Icon name={icons.dices}/>"Surprise me"
+    </button>
+  </div>
+}
