@@ -80,3 +80,18 @@ test "a bare room is silent, and says why" {
   expect Ear.heard() == []
   expect tab.is_visible("The tables are bare, so the spoon has nothing to strike.")
 }
+
+test "a piece is tapped as it's laid, unless that would add a stray hit to the music" {
+  tab = open_tab("/")
+  tab.click("Flute")
+  for _ in 0..4 { tab.click(table_button(2)) }
+  listen(1s)
+  expect Ear.heard().map(cue => cue.note.loudness) == [1.0, 1.0, 0.58, 0.3]
+  expect Ear.heard().all(cue => cue.note.piece == :flute)
+
+  tab.click("Havana")
+  tab.click("Start the room")
+  tab.click("Flute")
+  listen(1s)
+  expect Ear.heard().count(cue => cue.note.piece == :flute) == 4
+}

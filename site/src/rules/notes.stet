@@ -1,6 +1,6 @@
 // How a hit sounds.
 import ./layers { Pace }
-import ./rhythm { Accent, Piece }
+import ./rhythm { Accent, Piece, Setting }
 import ./score { Hit }
 import ./timing
 
@@ -27,4 +27,9 @@ pub fn note_for(hit: Hit, pace: Pace) -> Note {
     damping: tables_of_ringing / timing.tables_per_second(age),
     pan: stereo_width * (age / timing.lifetime - 0.5),
   }
+}
+
+// A piece that's tapped by itself, and left to ring.
+pub fn single(setting: Setting) -> Note {
+  Note { piece: setting.piece, loudness: accent_loudness(setting.accent), damping: 1.0, pan: 0.0 }
 }

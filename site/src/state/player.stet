@@ -1,6 +1,8 @@
 // Whether the room is turning, and how far it has got. The picture follows the speaker's clock.
 import widgets/toasts
-import ../rules/playback { Playback }
+import ../rules/notes
+import ../rules/playback { Cue, Playback }
+import ../rules/rhythm { Setting }
 import ./editor
 import ./speaker { Speaker }
 
@@ -27,6 +29,12 @@ pub fn play() {
 fn pause() {
   @progress = cut_off(Speaker.now() + notice)
   @is_playing = false
+}
+
+// Taps one piece, if the room is quiet.
+pub fn preview(setting: Setting) {
+  if @is_playing or not Speaker.wake() { return }
+  Speaker.play(Cue { time: Speaker.now() + notice, note: notes.single(setting) })
 }
 
 // Ends the current playback at `time`, and returns the progress from which to carry on.

@@ -4,6 +4,7 @@ import ../rules/layers { Layer }
 import ../rules/rhythm { Place, Setting, places, table_count }
 import ../rules/timing
 import ../state/editor
+import ../state/hand
 import ../state/player
 import ./skyline { Skyline }
 import ./tableware { TableTop }
@@ -69,7 +70,7 @@ view DiningTable(place: Place, setting: Setting?) {
     class="dining-table"
     data-table={place + 1}
     transform={table_transform(place)}
-    on.mousedown={if event.button == 0 { editor.press(place) }}
+    on.mousedown={if event.button == 0 { hand.press(place) }}
   >
     <path class="chairs" d="M-59-15q-7 19 2 38M59-15q7 19-2 38"/>
     <TableTop setting={setting}/>

@@ -3,6 +3,7 @@ import icons { Icon }
 import ../rules/menu { Dish }
 import ../rules/rhythm { Piece, Place, Rhythm, Setting, places }
 import ../state/editor
+import ../state/hand
 import ./tableware { TableTop }
 
 pub view Tables() {
@@ -18,7 +19,7 @@ pub view Tables() {
       }
     </div>
     <p class="hint">
-      if editor.in_hand is some(piece) {
+      if hand.holding is some(piece) {
         "Press a table to lay a {piece.label.lower_ascii()}. Press again to soften it, until it's gone."
       } else {
         "Press a table to clear it."
@@ -53,12 +54,12 @@ view History() {
 view Tray() {
   <div class="tray" role="group" aria-label="What to lay">
     for piece in Piece.all {
-      <button class="plain" aria-pressed={editor.in_hand == piece} on.click={editor.pick_up(piece)}>
+      <button class="plain" aria-pressed={hand.holding == piece} on.click={hand.pick_up(piece)}>
         <Picture setting={Setting { piece, accent: :strong }}/>
         {piece.label}
       </button>
     }
-    <button class="plain" aria-pressed={editor.in_hand is none} on.click={editor.pick_up(none)}>
+    <button class="plain" aria-pressed={hand.holding is none} on.click={hand.pick_up(none)}>
       <Picture setting={none}/>
       "Nothing"
     </button>
@@ -69,7 +70,7 @@ view TableButton(place: Place, setting: Setting?) {
   <button
     class="plain"
     aria-label="Table {place + 1}: {describe(setting)}"
-    on.click={editor.press(place)}
+    on.click={hand.press(place)}
   >
     <Picture setting={setting}/>
     <span>"{place + 1}" <b>{"•".repeat(setting?.accent.strength else 0)}</b></span>

@@ -1,0 +1,19 @@
+// The piece that's being laid.
+import ../rules/rhythm { Piece, Place, Setting }
+import ./editor
+import ./player
+
+// With nothing in hand, a press clears a table.
+pub var holding: Piece? = :wine
+
+pub fn pick_up(choice: Piece?) {
+  @holding = choice
+  if choice is some(piece) { player.preview(Setting { piece, accent: :strong }) }
+}
+
+pub fn press(place: Place) {
+  var pressed = copy editor.tune.rhythm
+  pressed.press(place, @holding)
+  editor.serve(pressed)
+  if pressed.tables[place] is some(setting) { player.preview(setting) }
+}
