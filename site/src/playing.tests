@@ -1,4 +1,4 @@
-import test_tabs { BrowserTab, css, open_tab }
+import test_tabs { BrowserTab, css, open_tab, wait }
 import ./listening { Ear, FakeSpeaker, expect_same, listen, undisturbed }
 import ./rules/menu { Dish }
 import ./rules/score { Tune }
@@ -8,8 +8,9 @@ with test_tabs, Speaker, Ear = FakeSpeaker()
 
 const house = Tune { rhythm: Dish.house.rhythm() }
 
-fn ring_transform(tab: BrowserTab, layer: Str) -> Text? {
-  tab.attribute(css(".ring[data-layer={layer}]"), "transform")
+fn ring_transform(tab: BrowserTab, layer: Str) -> Text {
+  parts = [css(".ring[data-layer={layer}]"), css("[data-layer={layer}] .turntable")]
+  parts.filter_map(part => tab.attribute(part, "transform")).join(" ")
 }
 
 test "the page is silent until it's started, and then plays on past a doubling" {
@@ -73,4 +74,29 @@ test "a browser with no sound says so" {
   Speaker.wake.answer_next(false)
   tab.click("Start the room")
   expect tab.is_visible("This browser can't make sound.") and tab.is_visible("Start the room")
+}
+
+test "a crowded ring covers its weakest pieces" {
+  tab = open_tab("/")
+
+  // Jade's first turn takes 0.7 seconds, so it keeps only the four strong accents.
+  numbers = List.filled_by(16, index => index + 1)
+  covered = numbers.filter(
+    number => tab.count(css("[data-layer=jade] [data-table='{number}'] .cloche")) == 1
+  )
+  expect covered == [3, 4, 7, 8, 9, 12, 15, 16]
+  expect tab.count(css("[data-layer=violet] .cloche")) == 0
+}
+
+test "a chime is drawn round the table that was just struck" {
+  tab = open_tab("/")
+  tab.click("Start the room")
+  listen(1s)
+  wait(20ms)
+
+  // Rose passes 2.8 tables a second, so its third table was struck 0.2 seconds ago.
+  chime = tab.attribute(css("[data-layer=rose] .chime"), "transform")
+  expect chime == tab.attribute(css("[data-layer=rose] [data-table='3']"), "transform")
+  tab.click("Pause")
+  expect tab.count(css(".chime")) == 0
 }

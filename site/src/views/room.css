@@ -13,11 +13,6 @@
 .wall { fill: none; stroke: var(--brass); stroke-width: 11 }
 .windows { fill: none; stroke: #1d1738; stroke-width: 6; stroke-dasharray: 9 1 }
 
-.carpet { fill: none; stroke: #63203a; stroke-width: 27 }
-.rail { fill: none; stroke: var(--hem, var(--brass)); stroke-width: 0.5 }
-.dining-table { cursor: pointer }
-.chairs { fill: none; stroke: #22101b; stroke-width: 15; stroke-linecap: round }
-
 .closed {
   grid-area: 1 / 1;
   place-self: end center;

@@ -1,19 +1,8 @@
-// The dining room from above. A layer slides in from under the windows, and spirals inward as it
-// speeds up, so that after one doubling the picture is the same too.
+// The dining room from above.
 import ../rules/layers { Layer }
-import ../rules/rhythm { Place, Setting, places, table_count }
-import ../rules/timing
 import ../state/editor
-import ../state/hand
-import ../state/player
+import ./ring { Ring }
 import ./skyline { Skyline }
-import ./tableware { TableTop }
-
-const degrees_per_table = 360.0 / F64(table_count)
-
-// A ring is drawn with a radius of 100, and scaled. At first it's just out of sight.
-const first_scale = 5.0
-const shrinkage_per_doubling = 0.75
 
 pub view Room() {
   <div class="room">
@@ -34,47 +23,6 @@ pub view Room() {
       <p class="closed" role="status">"The tables are bare, so the spoon has nothing to strike."</p>
     }
   </div>
-}
-
-view Ring(layer: Layer) {
-  live age = timing.age_of(layer, player.progress)
-  live mileage = timing.mileage_at_age(editor.tune.pace, @age)
-  live degrees = (@mileage * degrees_per_table).floor_mod(360.0)
-  live scale = first_scale * shrinkage_per_doubling.pow(@age)
-
-  <g
-    class="ring"
-    data-layer={layer.name}
-    transform="scale({@scale.to_fixed(4)}) rotate(-{@degrees.to_fixed(2)})"
-    opacity={brightness(timing.volume(@age)).to_fixed(2)}
-  >
-    <circle class="carpet" r="101"/>
-    <circle class="rail" r="114.6"/>
-    for place in places {
-      <DiningTable place={place} setting={editor.tune.rhythm.tables[place]}/>
-    }
-  </g>
-}
-
-// A layer at half volume is still easy to hear, so it's still fully lit.
-fn brightness(volume: F64) -> F64 { min((2.0 * volume).sqrt(), 1.0) }
-
-fn table_transform(place: Place) -> Text {
-  "rotate({F64(place) * degrees_per_table}) translate(0 -100) scale(0.23)"
-}
-
-// A moving table has gone before a click ends, and a pointerdown would take a finger's scroll for a
-// press. A mousedown comes at once for a mouse, and only after a tap for a finger.
-view DiningTable(place: Place, setting: Setting?) {
-  <g
-    class="dining-table"
-    data-table={place + 1}
-    transform={table_transform(place)}
-    on.mousedown={if event.button == 0 { hand.press(place) }}
-  >
-    <path class="chairs" d="M-59-15q-7 19 2 38M59-15q7 19-2 38"/>
-    <TableTop setting={setting}/>
-  </g>
 }
 
 view Spoon() {

@@ -1,4 +1,4 @@
-.cloth { stroke: var(--hem, #c79a55); stroke-width: 4 }
+.cloth { stroke: #c79a55; stroke-width: 4 }
 .cloth.strong { fill: #fff6e0 }
 .cloth.medium { fill: #e6d3b3 }
 .cloth.soft { fill: #bda78c }

@@ -52,3 +52,19 @@ pub view Tableware(piece: Piece) {
     }
   </g>
 }
+
+// A table whose piece has been covered up, so that the spoon passes it by.
+pub view Cloche() {
+  <g class="cloche">
+    <circle class="cloth bare" r="50"/>
+    <circle cy="-21" r="6" fill="#c8cddc"/>
+    <path d="M-31 14a31 31 0 0 1 62 0z" fill="#8e95ab"/>
+    <path
+      d="M-36 16h72M-21 6a23 23 0 0 1 13-14"
+      fill="none"
+      stroke="#d5d9e6"
+      stroke-width="5"
+      stroke-linecap="round"
+    />
+  </g>
+}

@@ -1,0 +1,34 @@
+// What can be seen of a layer at some age.
+import ./layers { Mileage }
+import ./rhythm { Place }
+import ./score { Hit, Tune }
+import ./timing
+
+const ripple_seconds = 0.4
+
+// `spread` goes from 0, when the table is struck, to 1, when the ripple is gone.
+pub data Ripple { hit: Hit, spread: F64 }
+
+// The mileage of the table that last passed the spoon.
+pub fn last_mileage(tune: Tune, age: F64) -> Mileage {
+  timing.mileage_at_age(tune.pace, age).floor().to_int() else panic("not an age")
+}
+
+// The tables that have a piece, but are thinned out of the current turn.
+pub fn skipped_places(tune: Tune, mileage: Mileage) -> List<Place> {
+  rhythm.places.filter(
+    place => tune.rhythm.tables[place] is not none and not tune.keeps(place, mileage)
+  )
+}
+
+pub fn ripples(tune: Tune, age: F64) -> List<Ripple> {
+  var found = List<Ripple>()
+  for mileage in reverse tune.pace.first_mileage()..=last_mileage(tune, age) {
+    seconds_ago = (age - timing.age_at_mileage(tune.pace, mileage)) * F64(tune.pace.seconds)
+    if seconds_ago >= ripple_seconds { break }
+    hit = tune.hit_at_mileage(mileage) else continue
+    found.push(Ripple { hit, spread: seconds_ago / ripple_seconds })
+  }
+
+  found
+}

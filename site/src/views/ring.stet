@@ -1,0 +1,81 @@
+// One layer's ring of tables. It slides in from under the windows, and spirals inward as it speeds
+// up, so that after one doubling the picture is the same too.
+import ../rules/glance { Ripple }
+import ../rules/layers { Layer }
+import ../rules/rhythm { Place, Setting, places, table_count }
+import ../rules/timing
+import ../state/editor
+import ../state/hand
+import ../state/player
+import ./tableware { Cloche, TableTop }
+
+const degrees_per_table = 360.0 / F64(table_count)
+
+// A ring is drawn with a radius of 100, and scaled. At first it's just out of sight.
+const first_scale = 5.0
+const shrinkage_per_doubling = 0.75
+
+pub view Ring(layer: Layer) {
+  live age = timing.age_of(layer, player.progress)
+  live mileage = timing.mileage_at_age(editor.tune.pace, @age)
+  live degrees = (@mileage * degrees_per_table).floor_mod(360.0)
+  live scale = first_scale * shrinkage_per_doubling.pow(@age)
+  live last_mileage = glance.last_mileage(editor.tune, @age)
+  live skipped = glance.skipped_places(editor.tune, @last_mileage)
+
+  <g
+    class="ring"
+    data-layer={layer.name}
+    transform="scale({@scale.to_fixed(4)})"
+    opacity={brightness(timing.volume(@age)).to_fixed(2)}
+  >
+    <circle class="carpet" r="101"/>
+    <circle class="rail" r="114.6"/>
+    <g class="turntable" transform="rotate(-{@degrees.to_fixed(2)})">
+      for place in places {
+        <DiningTable
+          place={place}
+          setting={editor.tune.rhythm.tables[place]}
+          is_skipped={@skipped.has(place)}
+        />
+      }
+      if player.is_playing {
+        for ripple in glance.ripples(editor.tune, @age) key ripple.hit.mileage {
+          <Chime ripple={ripple}/>
+        }
+      }
+    </g>
+  </g>
+}
+
+// A layer at half volume is still easy to hear, so it's still fully lit.
+fn brightness(volume: F64) -> F64 { min((2.0 * volume).sqrt(), 1.0) }
+
+fn table_transform(place: Place) -> Text {
+  "rotate({F64(place) * degrees_per_table}) translate(0 -100) scale(0.23)"
+}
+
+// A moving table has gone before a click ends, and a pointerdown would take a finger's scroll for a
+// press. A mousedown comes at once for a mouse, and only after a tap for a finger.
+view DiningTable(place: Place, setting: Setting?, is_skipped: Bool) {
+  <g
+    class="dining-table"
+    data-table={place + 1}
+    transform={table_transform(place)}
+    on.mousedown={if event.button == 0 { hand.press(place) }}
+  >
+    <path class="chairs" d="M-59-15q-7 19 2 38M59-15q7 19-2 38"/>
+    if is_skipped { <Cloche/> } else { <TableTop setting={setting}/> }
+  </g>
+}
+
+view Chime(ripple: Ripple) {
+  reach = 16.0 * F64(ripple.hit.setting.accent.strength)
+
+  <circle
+    class="chime"
+    transform={table_transform(ripple.hit.place)}
+    r={(52.0 + reach * ripple.spread).to_fixed(1)}
+    opacity={(1.0 - ripple.spread).to_fixed(2)}
+  />
+}
