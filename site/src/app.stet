@@ -2,6 +2,7 @@ import icons { Icon }
 import widgets/toasts
 import ./state/player
 import ./state/speaker { Speaker, WebSpeaker }
+import ./views/motor { Motor }
 import ./views/room { Room }
 import ./views/tables { Tables }
 
@@ -17,6 +18,7 @@ view Page() {
     <div class="controls">
       <div class="transport"><PlayButton/></div>
       <Tables/>
+      <Motor/>
     </div>
     <toasts.ToastList/>
   </main>

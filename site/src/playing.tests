@@ -100,3 +100,29 @@ test "a chime is drawn round the table that was just struck" {
   tab.click("Pause")
   expect tab.count(css(".chime")) == 0
 }
+
+test "tightening the limit in the middle drops hits, and shifts none" {
+  tab = open_tab("/")
+  tab.click("Start the room")
+  listen(1s)
+  tab.type(css("[type=range]"), "3")
+  listen(2s)
+  expect tab.is_visible("3 hits a second")
+  after = undisturbed(Tune { ..house, limit: 3 }, 3.0).filter(cue => cue.time >= 1.06)
+  expect_same(Ear.heard(), undisturbed(house, 1.06) + after)
+}
+
+test "a new pace carries on from the same tempo" {
+  tab = open_tab("/")
+  tab.set_frame_rate(2)
+  violet_at_start = ring_transform(tab, "violet")
+  tab.click("Start the room")
+
+  // These are a quarter of a doubling, and then the other three quarters.
+  listen(4s)
+  tab.click("8 s")
+  listen(6s)
+  tab.click("Pause")
+  expect ring_transform(tab, "rose") == violet_at_start
+  expect tab.texts(css(".paces [aria-pressed=true]")) == ["8 s"]
+}
