@@ -13,6 +13,12 @@
   --quiet: #b5abc9;
 }
 
+[data-layer="amber"] { --layer: #ffbe55 }
+[data-layer="rose"] { --layer: #ff86a3 }
+[data-layer="violet"] { --layer: #bd9bff }
+[data-layer="sky"] { --layer: #6cc4ff }
+[data-layer="jade"] { --layer: #5fdca9 }
+
 body { background: var(--night); color: var(--linen) }
 
 .restaurant {
@@ -37,6 +43,7 @@ h1 + p { margin-top: 0.25rem; color: var(--quiet) }
 .transport { display: flex; flex-wrap: wrap; align-items: center; justify-content: space-between; gap: 0.75rem }
 .play { min-width: 11rem; height: 2.9rem; border-radius: 2rem; background: var(--brass); color: var(--night); font-size: 1rem; font-weight: 600 }
 .play:hover { background: #ecc27c }
+.reveal-switch { align-items: center; font-size: 1rem; cursor: pointer }
 
 .panel { display: grid; gap: 0.65rem; padding: 0.8rem 1rem 1rem; border: 1px solid var(--line); border-radius: 16px; background: var(--panel) }
 .panel > header { display: flex; align-items: center; justify-content: space-between }

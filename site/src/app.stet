@@ -2,6 +2,8 @@ import icons { Icon }
 import widgets/toasts
 import ./state/player
 import ./state/speaker { Speaker, WebSpeaker }
+import ./state/trick
+import ./views/explainer { Explainer, RevealSwitch }
 import ./views/motor { Motor }
 import ./views/room { Room }
 import ./views/tables { Tables }
@@ -16,7 +18,8 @@ view Page() {
     </header>
     <div class="stage"><Room/></div>
     <div class="controls">
-      <div class="transport"><PlayButton/></div>
+      <div class="transport"><PlayButton/><RevealSwitch/></div>
+      if trick.is_revealed { <Explainer/> }
       <Tables/>
       <Motor/>
     </div>

@@ -1,5 +1,5 @@
 // How a hit sounds.
-import ./layers { Pace }
+import ./layers { Layer, Pace }
 import ./rhythm { Accent, Piece, Setting }
 import ./score { Hit }
 import ./timing
@@ -13,17 +13,32 @@ const tables_of_ringing = 3.0
 
 const stereo_width = 0.8
 
+pub type Mix = together | alone(Layer)
+
+// A layer that's heard alone is never fainter than this, or there'd be nothing to hear.
+const least_volume_alone = 0.35
+
+pub fn Mix.has(self, layer: Layer) -> Bool { self == :together or self == :alone(layer) }
+
+// The volume of a layer that's in the mix.
+pub fn Mix.volume(self, age: F64) -> F64 {
+  match self {
+    :together => timing.volume(age)
+    :alone(_) => max(timing.volume(age), least_volume_alone)
+  }
+}
+
 pub table accent_loudness(accent: Accent) -> F64 {
   :soft   => 0.3
   :medium => 0.58
   :strong => 1.0
 }
 
-pub fn note_for(hit: Hit, pace: Pace) -> Note {
+pub fn note_for(hit: Hit, pace: Pace, mix: Mix) -> Note {
   age = timing.age_at_mileage(pace, hit.mileage)
   Note {
     piece: hit.setting.piece,
-    loudness: accent_loudness(hit.setting.accent) * timing.volume(age),
+    loudness: accent_loudness(hit.setting.accent) * mix.volume(age),
     damping: tables_of_ringing / timing.tables_per_second(age),
     pan: stereo_width * (age / timing.lifetime - 0.5),
   }

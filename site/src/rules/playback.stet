@@ -1,16 +1,21 @@
 // One tune, played against a clock that counts seconds.
 import ./layers { Layer }
-import ./notes { Note }
+import ./notes { Mix, Note }
 import ./score { Tune }
 import ./timing
 
 pub data Cue { time: F64, note: Note }
 
-pub type Playback { tune: Tune, start_time: F64, start_progress: F64, next_tick: Size }
+pub type Playback { tune: Tune, mix: Mix, start_time: F64, start_progress: F64, next_tick: Size }
 
-pub fn Playback.new(tune: Tune, start_time: F64, start_progress: F64) -> Playback {
+pub fn Playback.new(
+  tune: Tune,
+  start_time: F64,
+  start_progress: F64,
+  mix: Mix = :together,
+) -> Playback {
   next_tick = timing.first_tick_from(tune.pace, start_progress)
-  Playback { tune, start_time, start_progress, next_tick }
+  Playback { tune, mix, start_time, start_progress, next_tick }
 }
 
 pub fn Playback.progress_at(self, time: F64) -> F64 {
@@ -36,8 +41,9 @@ pub fn Playback.take_cues(edit self, now: F64, until: F64) -> List<Cue> {
   var cues = List<Cue>()
   for tick in first..@next_tick {
     for layer in Layer.all {
+      if not @mix.has(layer) { continue }
       hit = @tune.hit_at(layer, tick) else continue
-      cues.push(Cue { time: @time_of(tick), note: notes.note_for(hit, @tune.pace) })
+      cues.push(Cue { time: @time_of(tick), note: notes.note_for(hit, @tune.pace, @mix) })
     }
   }
 

@@ -84,3 +84,13 @@ test "no turn of a layer has more hits a second than the limit" (
     expect F64(hits) / seconds <= F64(limit)
   }
 }
+
+test "the layers heard alone have every hit of the whole, and no other" (tune: Tune) {
+  var hits = List<(F64, F64)>()
+  for layer in Layer.all {
+    var playback = Playback(tune, 0.0, 0.0, mix: :alone(layer))
+    hits.extend(playback.take_cues(0.0, 9.0).map(cue => (cue.time, cue.note.pan)))
+  }
+
+  expect hits.sorted() == cues_between(tune, 0.0, 9.0).map(cue => (cue.time, cue.note.pan)).sorted()
+}

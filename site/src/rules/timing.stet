@@ -47,3 +47,9 @@ pub fn beats_per_minute(age: F64) -> F64 { tables_per_second(age) * 60.0 / F64(t
 // A layer fades in from silence and out to silence. With this curve, the five volumes always have
 // the same sum, so the room as a whole never swells or dips.
 pub fn volume(age: F64) -> F64 { (pi * age / lifetime).sin().powi(2) }
+
+pub fn loudest_layer(progress: F64) -> Layer {
+  doublings = whole_doublings(progress)
+  in_middle = Layer.all.first_where(layer => layer.ring_after(doublings) == layer_count / 2)
+  in_middle else panic("every ring has a layer")
+}

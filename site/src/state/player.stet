@@ -5,6 +5,7 @@ import ../rules/playback { Cue, Playback }
 import ../rules/rhythm { Setting }
 import ./editor
 import ./speaker { Speaker }
+import ./trick
 
 // The speaker needs this many seconds' notice to start a note on time.
 const notice = 0.06
@@ -46,10 +47,10 @@ fn cut_off(time: F64) -> F64 {
 
 task queue_notes {
   run while @is_playing
-  restart on editor.tune
+  restart on editor.tune, trick.mix
 
   start_time = Speaker.now() + notice
-  var playing = Playback(editor.tune, start_time, cut_off(start_time))
+  var playing = Playback(editor.tune, start_time, cut_off(start_time), mix: trick.mix)
   @current = playing
   loop {
     now = Speaker.now()

@@ -1,8 +1,11 @@
-.carpet { fill: none; stroke: #63203a; stroke-width: 27 }
+.carpet { fill: none; stroke: #63203a; stroke-width: 27; transition: stroke 0.4s }
 .rail { fill: none; stroke: var(--brass); stroke-width: 0.5 }
 .dining-table { cursor: pointer }
 .chairs { fill: none; stroke: #22101b; stroke-width: 15; stroke-linecap: round }
 .chime { fill: #ffe2a066; stroke: #fff0c4; stroke-width: 6; pointer-events: none }
+
+.revealed .carpet { stroke: color-mix(in srgb, var(--layer) 55%, var(--night)) }
+.revealed .rail { stroke: var(--layer) }
 
 /* The tables stand still, and the chimes go round them. */
 @media (prefers-reduced-motion: reduce) {

@@ -2,11 +2,13 @@
 // up, so that after one doubling the picture is the same too.
 import ../rules/glance { Ripple }
 import ../rules/layers { Layer }
+import ../rules/notes { Mix }
 import ../rules/rhythm { Place, Setting, places, table_count }
 import ../rules/timing
 import ../state/editor
 import ../state/hand
 import ../state/player
+import ../state/trick
 import ./tableware { Cloche, TableTop }
 
 const degrees_per_table = 360.0 / F64(table_count)
@@ -14,6 +16,8 @@ const degrees_per_table = 360.0 / F64(table_count)
 // A ring is drawn with a radius of 100, and scaled. At first it's just out of sight.
 const first_scale = 5.0
 const shrinkage_per_doubling = 0.75
+
+const muted_opacity = 0.2
 
 pub view Ring(layer: Layer) {
   live age = timing.age_of(layer, player.progress)
@@ -25,9 +29,10 @@ pub view Ring(layer: Layer) {
 
   <g
     class="ring"
+    class.revealed={trick.is_revealed}
     data-layer={layer.name}
     transform="scale({@scale.to_fixed(4)})"
-    opacity={brightness(timing.volume(@age)).to_fixed(2)}
+    opacity={opacity(layer, @age, trick.mix).to_fixed(2)}
   >
     <circle class="carpet" r="101"/>
     <circle class="rail" r="114.6"/>
@@ -39,13 +44,18 @@ pub view Ring(layer: Layer) {
           is_skipped={@skipped.has(place)}
         />
       }
-      if player.is_playing {
+      if player.is_playing and trick.mix.has(layer) {
         for ripple in glance.ripples(editor.tune, @age) key ripple.hit.mileage {
           <Chime ripple={ripple}/>
         }
       }
     </g>
   </g>
+}
+
+fn opacity(layer: Layer, age: F64, mix: Mix) -> F64 {
+  if mix.has(layer) { return brightness(mix.volume(age)) }
+  muted_opacity * brightness(timing.volume(age))
 }
 
 // A layer at half volume is still easy to hear, so it's still fully lit.

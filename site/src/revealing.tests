@@ -1,0 +1,64 @@
+import test_tabs { css, open_tab }
+import ./listening { Ear, FakeSpeaker, expect_same, first_note, listen, undisturbed }
+import ./rules/menu { Dish }
+import ./rules/score { Tune }
+import ./state/speaker { Speaker }
+
+with test_tabs, Speaker, Ear = FakeSpeaker()
+
+const house = Tune { rhythm: Dish.house.rhythm() }
+
+test "the reveal gives each layer's tempo, volume and hits" {
+  tab = open_tab("/")
+  tab.set_frame_rate(1)
+  expect tab.count(css(".tempo")) == 0
+  tab.click("Reveal the trick")
+  expect tab.texts(css(".tempo")) == ["21 bpm", "42 bpm", "83 bpm", "166 bpm", "333 bpm"]
+  expect tab.texts(css(".kept"))
+    == ["12/12 hits", "12/12 hits", "12/12 hits", "9/12 hits", "4/12 hits"]
+
+  tab.click("Start the room")
+  listen(24s)
+  tab.click("Pause")
+  expect tab.texts(css(".tempo")) == ["59 bpm", "118 bpm", "235 bpm", "471 bpm", "29 bpm"]
+  expect tab.texts(css(".volume")) == ["65% loud", "100% loud", "65% loud", "10% loud", "10% loud"]
+}
+
+test "the reveal begins with the loudest layer" {
+  tab = open_tab("/")
+  tab.set_frame_rate(1)
+  tab.click("Reveal the trick")
+  expect tab.has_text(css(".story"), "You're hearing only Violet. It's the loudest now")
+  tab.click("Start the room")
+  listen(18s)
+  expect tab.has_text(css(".story"), "You're hearing only Violet. It's getting too fast")
+  tab.click("Reveal the trick")
+  tab.click("Reveal the trick")
+  expect tab.has_text(css(".story"), "You're hearing only Rose. It's the loudest now")
+}
+
+test "choosing a layer plays just that one, loudly enough to hear" {
+  tab = open_tab("/")
+  tab.click("Reveal the trick")
+  tab.click(css("button[data-layer=amber]"))
+  listen(3s)
+  heard = Ear.heard()
+  expect heard.map(cue => cue.note.piece) == [:plate, :flute, :wine, :saucer]
+  expect heard[3].time.is_near(first_note + 16.0 * (36.0 / 32.0).log2(), 1e-9)
+  expect heard[0].note.loudness == 0.35
+  expect tab.attribute(css(".ring[data-layer=violet]"), "opacity") == "0.20"
+  expect tab.count(css(".ring:not([data-layer=amber]) .chime")) == 0
+}
+
+test "all five come back in step, by the button or by the switch" {
+  tab = open_tab("/")
+  tab.click("Reveal the trick")
+  tab.click(css("button[data-layer=jade]"))
+  listen(1s)
+  tab.click(each("Hear all five", "Reveal the trick"))
+  listen(2s)
+  expect_same(
+    Ear.heard().filter(cue => cue.time >= 1.06),
+    undisturbed(house, 3.0).filter(cue => cue.time >= 1.06),
+  )
+}
