@@ -62,3 +62,24 @@ test "all five come back in step, by the button or by the switch" {
     undisturbed(house, 3.0).filter(cue => cue.time >= 1.06),
   )
 }
+
+test "the chart has a stroke for each hit, and a marker for each layer" {
+  tab = open_tab("/")
+  tab.click("Reveal the trick")
+  tab.click("8 s")
+  tab.click("Clear all")
+  tab.click("Table 1: bare")
+  tab.click("Table 1: strong wine glass")
+
+  // A layer makes 1 + 2 + 4 + 8 + 16 turns. Its second hit is 0.58 × 35% of the height of 90.
+  path = tab.attribute(css(".hits.medium"), "d") else ""
+  expect path.bytes.count(byte => byte == 'M') == 31
+  expect path.starts_with("M0.0 0v-0.0M100.0 0v-18.0M158.5 ")
+  expect tab.attribute(css(".hits.strong"), "d") == ""
+
+  tab.click("Start the room")
+  listen(2s)
+  tab.click("Pause")
+  expect tab.attribute(css(".marker[data-layer=sky]"), "transform") == "translate(325.0)"
+  expect tab.attribute(css(".marker:not(.silent)"), "data-layer") == "violet"
+}

@@ -32,3 +32,14 @@ pub fn ripples(tune: Tune, age: F64) -> List<Ripple> {
 
   found
 }
+
+// Every hit that a layer plays, from when it enters until it starts again.
+pub fn life_story(tune: Tune) -> List<Hit> {
+  first = tune.pace.first_mileage()
+  var hits = List<Hit>()
+  for mileage in first..first * 2.pow(layers.layer_count) {
+    if tune.hit_at_mileage(mileage) is some(hit) { hits.push(hit) }
+  }
+
+  hits
+}

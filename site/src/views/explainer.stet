@@ -6,6 +6,7 @@ import ../rules/timing
 import ../state/editor
 import ../state/player
 import ../state/trick
+import ./life_chart { LifeChart }
 
 pub view RevealSwitch() {
   <label class="reveal-switch">
@@ -50,6 +51,7 @@ pub view Explainer() {
         }
       }
     </p>
+    <LifeChart/>
   </section>
 }
 
