@@ -43,6 +43,7 @@ h1 + p { margin-top: 0.25rem; color: var(--quiet) }
 .transport { display: flex; flex-wrap: wrap; align-items: center; justify-content: space-between; gap: 0.75rem }
 .play { min-width: 11rem; height: 2.9rem; border-radius: 2rem; background: var(--brass); color: var(--night); font-size: 1rem; font-weight: 600 }
 .play:hover { background: #ecc27c }
+.speedometer { flex-basis: 100%; margin: 0; color: var(--quiet); font-variant-numeric: tabular-nums }
 .reveal-switch { align-items: center; font-size: 1rem; cursor: pointer }
 
 .panel { display: grid; gap: 0.65rem; padding: 0.8rem 1rem 1rem; border: 1px solid var(--line); border-radius: 16px; background: var(--panel) }
@@ -58,5 +59,6 @@ h2 { font-size: 1.25rem; font-weight: 400 }
 @media (width < 58rem) {
   .restaurant { grid-template: "header" auto "stage" auto "controls" 1fr / minmax(0, 36rem); padding: 0 1rem }
   .restaurant > header { padding: 1.25rem 0 0.5rem; text-align: center }
+  .speedometer { min-height: 2lh; align-content: center; text-align: center }
   .stage { position: static; height: auto; margin: 0 -0.75rem 0.75rem }
 }

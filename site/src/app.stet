@@ -1,5 +1,6 @@
 import icons { Icon }
 import widgets/toasts
+import ./rules/speedometer
 import ./state/player
 import ./state/speaker { Speaker, WebSpeaker }
 import ./state/trick
@@ -18,7 +19,17 @@ view Page() {
     </header>
     <div class="stage"><Room/></div>
     <div class="controls">
-      <div class="transport"><PlayButton/><RevealSwitch/></div>
+      <div class="transport">
+        <PlayButton/>
+        <RevealSwitch/>
+        <p class="speedometer">
+          if player.progress > 0.0 {
+            {speedometer.reading(player.progress)}
+          } else {
+            "Turn your sound on, and try to tap along."
+          }
+        </p>
+      </div>
       if trick.is_revealed { <Explainer/> }
       <Tables/>
       <Motor/>

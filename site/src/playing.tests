@@ -126,3 +126,12 @@ test "a new pace carries on from the same tempo" {
   expect ring_transform(tab, "rose") == violet_at_start
   expect tab.texts(css(".paces [aria-pressed=true]")) == ["8 s"]
 }
+
+test "the speedometer doubles with the room" {
+  tab = open_tab("/")
+  tab.set_frame_rate(1)
+  tab.click("Start the room")
+  listen(16s)
+  tab.click("Pause")
+  expect tab.texts(css(".speedometer")) == ["If it were real: 235 bpm."]
+}
