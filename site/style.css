@@ -56,6 +56,8 @@ h2 { font-size: 1.25rem; font-weight: 400 }
 .panel button:not(.plain, .ghost):hover { background: var(--line) }
 .panel button:not(.plain, .ghost)[aria-pressed="true"] { border-color: var(--brass); background: var(--line) }
 
+.takeaway { display: flex; flex-wrap: wrap; justify-content: center; gap: 0.25rem }
+
 @media (width < 58rem) {
   .restaurant { grid-template: "header" auto "stage" auto "controls" 1fr / minmax(0, 36rem); padding: 0 1rem }
   .restaurant > header { padding: 1.25rem 0 0.5rem; text-align: center }

@@ -8,6 +8,7 @@ import ./views/explainer { Explainer, RevealSwitch }
 import ./views/motor { Motor }
 import ./views/room { Room }
 import ./views/tables { Tables }
+import ./views/takeaway { Takeaway }
 
 with Speaker = WebSpeaker {}
 
@@ -33,6 +34,7 @@ view Page() {
       if trick.is_revealed { <Explainer/> }
       <Tables/>
       <Motor/>
+      <Takeaway/>
     </div>
     <toasts.ToastList/>
   </main>

@@ -1,0 +1,73 @@
+import test_tabs { BrowserTab, css, open_blank_tab, open_tab }
+
+with test_tabs
+
+const march_link = "/?tune=p3--f1--s2--f1--p3--f1--s2--f1--.frantic.4"
+
+fn choices(tab: BrowserTab) -> List<Text> {
+  tab.texts(css(".dishes [aria-pressed=true], .paces [aria-pressed=true], .motor b"))
+}
+
+fn order_the_march(tab: BrowserTab) {
+  tab.click("Waiter's march")
+  tab.click("8 s")
+  tab.type(css("[type=range]"), "4")
+}
+
+test "a tune outlasts a reload" {
+  tab = open_tab("/")
+  order_the_march(tab)
+  tab.reload()
+  expect choices(tab) == ["Waiter's march", "8 s", "4 hits a second"]
+  tab.click("Havana")
+  tab.click("Undo")
+  tab.reload()
+  expect choices(tab)[0] == "Waiter's march"
+}
+
+test "a link gives a friend the same tune, with the trick hidden" {
+  tab = open_tab("/")
+  order_the_march(tab)
+  tab.click("Reveal the trick")
+  tab.click("Copy a link")
+  link = tab.copied() else ""
+  expect link.starts_with("http") and link.ends_with(march_link)
+
+  friend = open_tab(march_link, browser: "phone")
+  expect choices(friend) == ["Waiter's march", "8 s", "4 hits a second"]
+  expect not friend.is_checked("Reveal the trick")
+}
+
+test "opening a link doesn't cost you your own rhythm" {
+  tab = open_tab("/")
+  tab.click("Havana")
+  tab.visit(march_link)
+  tab.visit("/")
+  expect choices(tab)[0] == "Havana"
+  tab.visit(march_link)
+  tab.click("Undo")
+  expect choices(tab)[0] == "Havana"
+}
+
+test "a change to a link's tune outlasts a reload" {
+  tab = open_tab(march_link)
+  tab.click("32 s")
+  tab.reload()
+  expect choices(tab) == ["Waiter's march", "32 s", "4 hits a second"]
+}
+
+test "a damaged link or save gives the house special" {
+  tab = open_blank_tab()
+  tab.store(:local, "tune", "soup")
+  tab.visit("/?tune=p3--f1")
+  expect tab.is_visible("The rhythm in that link couldn't be read.")
+  expect choices(tab) == ["House special", "16 s", "7 hits a second"]
+}
+
+test "with no room to save, the page warns once and goes on" {
+  tab = open_tab("/")
+  tab.set_storage_full(true)
+  order_the_march(tab)
+  expect choices(tab) == ["Waiter's march", "8 s", "4 hits a second"]
+  expect tab.count(css(".toast"), showing: "won't save") == 1
+}
