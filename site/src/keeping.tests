@@ -71,3 +71,14 @@ test "with no room to save, the page warns once and goes on" {
   expect choices(tab) == ["Waiter's march", "8 s", "4 hits a second"]
   expect tab.count(css(".toast"), showing: "won't save") == 1
 }
+
+test "the downloaded loop is one doubling long" {
+  tab = open_tab("/")
+  order_the_march(tab)
+  tab.click("Download a loop")
+  files = tab.downloads()
+  expect files.map(file => file.name) == ["ever-faster.wav"]
+  expect files[0].body.size == 44 + 8 * 44_100 * 2
+  tab.click("Clear all")
+  expect tab.is_disabled("Download a loop")
+}

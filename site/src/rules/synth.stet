@@ -55,7 +55,7 @@ table clatter_seconds(piece: Piece) -> F64 {
   :tumbler or :wine or :flute => 0.0015
 }
 
-fn sample_count(seconds: F64) -> Int { (seconds * F64(sample_rate)).to_int_clamped() }
+pub fn sample_count(seconds: F64) -> Int { (seconds * F64(sample_rate)).to_int_clamped() }
 
 pub fn seconds_at(sample: Int) -> F64 { F64(sample) / F64(sample_rate) }
 

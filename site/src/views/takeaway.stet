@@ -3,6 +3,7 @@ import browser
 import icons { Icon }
 import router
 import widgets/toasts
+import ../rules/recording
 import ../rules/ticket
 import ../state/editor
 
@@ -19,10 +20,23 @@ action copy_link() {
   }
 }
 
+fn download_loop() {
+  bytes = recording.wav(recording.loop_of(editor.tune))
+  Files.download(File([bytes], "ever-faster.wav", type: "audio/wav"))
+  toasts.show("Play it on repeat, and it never stops speeding up.", kind: :success)
+}
+
 pub view Takeaway() {
   <footer class="takeaway">
     <button class="ghost small" on.click={copy_link()}>
       <Icon name={icons.link}/>"Copy a link"
+    </button>
+    <button
+      class="ghost small"
+      disabled={editor.tune.rhythm.piece_count() == 0}
+      on.click={download_loop()}
+    >
+      <Icon name={icons.download}/>"Download a loop"
     </button>
   </footer>
 }
