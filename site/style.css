@@ -58,6 +58,8 @@ h2 { font-size: 1.25rem; font-weight: 400 }
 
 .takeaway { display: flex; flex-wrap: wrap; justify-content: center; gap: 0.25rem }
 
+dialog { border: 1px solid var(--line); background: var(--panel); color: var(--linen) }
+
 @media (width < 58rem) {
   .restaurant { grid-template: "header" auto "stage" auto "controls" 1fr / minmax(0, 36rem); padding: 0 1rem }
   .restaurant > header { padding: 1.25rem 0 0.5rem; text-align: center }

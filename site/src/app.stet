@@ -1,6 +1,7 @@
 import icons { Icon }
 import widgets/toasts
 import ./rules/speedometer
+import ./state/keys
 import ./state/player
 import ./state/speaker { Speaker, WebSpeaker }
 import ./state/trick
@@ -13,7 +14,7 @@ import ./views/takeaway { Takeaway }
 with Speaker = WebSpeaker {}
 
 view Page() {
-  <main class="dark restaurant">
+  <main class="dark restaurant" on.keydown={keys.press(event)}>
     <header>
       <h1>"The " <em>"Ever Faster"</em> " Restaurant"</h1>
       <p>"A rhythm that speeds up all night, and never gets any faster."</p>

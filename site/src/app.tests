@@ -1,5 +1,5 @@
 // These run with the browser's own audio. The other page tests listen through a fake speaker.
-import test_tabs { open_tab, wait }
+import test_tabs { css, open_blank_tab, open_tab, wait }
 
 with test_tabs
 
@@ -11,4 +11,49 @@ test "the real speaker starts, pauses and starts again" {
     tab.click("Pause")
     expect tab.is_visible("Start the room")
   }
+}
+
+test "the keys that About lists all work" {
+  tab = open_tab("/")
+  tab.click("About")
+  expect tab.texts(css("dialog dt"))
+    == ["Start or pause", "Reveal or hide the trick", "Undo", "Redo"]
+  tab.click("Close")
+
+  tab.key_down("p")
+  tab.key_repeat("p")
+  tab.key_up("p")
+  expect tab.is_visible("Pause")
+  tab.press("r")
+  expect tab.is_checked("Reveal the trick")
+  tab.click("Clear all")
+  tab.press("ctrl+z")
+  expect tab.count(css(".tables .piece")) == 12
+  tab.press("ctrl+shift+z")
+  expect tab.count(css(".tables .piece")) == 0
+}
+
+test "on a small phone the page fits, and a tap lays a piece but a scroll doesn't" {
+  tab = open_blank_tab()
+  tab.add_touch_screen()
+  tab.resize(320, 640)
+  tab.visit("/")
+  bare_table = css("[data-layer=rose] [data-table='6']")
+  tab.tap(bare_table)
+  expect tab.is_visible("Table 6: strong wine glass")
+
+  tab.finger_down(css(".floor"), 0.0, 375.0)
+  tab.finger_move(css(".floor"), 0.0, 100.0)
+  tab.finger_up()
+  expect tab.is_visible("Table 9: medium plate")
+  tab.press("r")
+  expect not tab.overflows_horizontally(css("html, .panel, .tray, .layers button"))
+}
+
+test "nothing that a restless diner does breaks the page" {
+  set_time_limit(120s)
+  tab = open_tab("/")
+  tab.set_frame_rate(2)
+  tab.run_random_steps(40)
+  expect tab.count(css(".ring")) == 5
 }

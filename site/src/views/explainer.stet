@@ -14,13 +14,7 @@ pub view RevealSwitch() {
       type="checkbox"
       role="switch"
       checked={trick.is_revealed}
-      on.change={
-        if checked {
-          trick.give_away(timing.loudest_layer(player.progress))
-        } else {
-          trick.conceal()
-        }
-      }
+      on.change={trick.toggle(player.progress)}
     />
     "Reveal the trick"
   </label>

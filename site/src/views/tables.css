@@ -7,7 +7,7 @@
   justify-content: stretch;
   gap: 0.15rem;
   color: var(--quiet);
-  font-size: 0.75rem;
+  font-size: clamp(0.6rem, 2.8vw, 0.75rem);
   white-space: nowrap;
   touch-action: manipulation;
 }

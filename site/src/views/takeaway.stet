@@ -6,6 +6,7 @@ import widgets/toasts
 import ../rules/recording
 import ../rules/ticket
 import ../state/editor
+import ./about { About }
 
 action copy_link() {
   skip if running
@@ -38,5 +39,6 @@ pub view Takeaway() {
     >
       <Icon name={icons.download}/>"Download a loop"
     </button>
+    <About/>
   </footer>
 }
