@@ -35,12 +35,9 @@ pub data WebSpeaker {}
 pub WebSpeaker is Speaker {
   fn wake(self) -> Bool {
     if not window.supports("AudioContext") { return false }
-    if speaker.built_rig is some(rig) {
-      resume(rig.context)
-    } else {
-      speaker.built_rig = build_rig()
-    }
-
+    rig = speaker.built_rig else build_rig()
+    speaker.built_rig = rig
+    resume(rig.context)
     true
   }
 
@@ -76,7 +73,7 @@ pub WebSpeaker is Speaker {
   }
 }
 
-// A phone suspends a page's sound for a call, and doesn't always give it back unasked.
+// Sound may begin suspended, and a phone suspends it for a call.
 action resume(context: AudioContext) {
   restart if running
 
