@@ -11,6 +11,10 @@
   --brass: #d9ab5f;
   --linen: #f7ecd7;
   --quiet: #b5abc9;
+
+  background: var(--night);
+  scrollbar-color: var(--line) var(--night);
+  scrollbar-gutter: stable;
 }
 
 [data-layer="amber"] { --layer: #ffbe55 }
@@ -33,15 +37,15 @@ body { background: var(--night); color: var(--linen) }
 }
 
 .restaurant > header { grid-area: header; padding: 1.75rem 0 1rem }
-h1 { font-size: clamp(1.6rem, 7.4vw, 2.35rem); font-weight: 400; line-height: 1.15 }
+h1 { margin: 0; font-size: clamp(1.6rem, 7.4vw, 2.35rem); font-weight: 400; line-height: 1.15 }
 h1 em { color: var(--brass) }
-h1 + p { margin-top: 0.25rem; color: var(--quiet) }
+h1 + p { margin-top: 0.25rem; text-wrap: balance; color: var(--quiet) }
 
-.stage { grid-area: stage; position: sticky; top: 0; display: grid; align-content: center; height: 100dvh }
+.stage { grid-area: stage; position: sticky; top: 0; display: grid; align-content: center; height: 100dvh; padding: 0.75rem }
 
 .controls { grid-area: controls; display: flex; flex-direction: column; gap: 1rem; padding-bottom: 1.5rem }
 .transport { display: flex; flex-wrap: wrap; align-items: center; justify-content: space-between; gap: 0.75rem }
-.play { min-width: 11rem; height: 2.9rem; border-radius: 2rem; background: var(--brass); color: var(--night); font-size: 1rem; font-weight: 600 }
+.play { min-width: 11.25rem; height: 2.9rem; border-radius: 2rem; background: var(--brass); color: var(--night); font-size: 1rem; font-weight: 600 }
 .play:hover { background: #ecc27c }
 .speedometer { flex-basis: 100%; margin: 0; color: var(--quiet); font-variant-numeric: tabular-nums }
 .reveal-switch { align-items: center; font-size: 1rem; cursor: pointer }
@@ -52,17 +56,20 @@ h1 + p { margin-top: 0.25rem; color: var(--quiet) }
 h2 { font-size: 1.25rem; font-weight: 400 }
 .hint { color: var(--quiet); font-size: 0.8rem }
 
-.panel button:not(.plain, .ghost) { border-color: var(--line); background: var(--night); color: var(--linen) }
+.panel button:not(.plain, .ghost) { background: var(--night); color: var(--linen) }
 .panel button:not(.plain, .ghost):hover { background: var(--line) }
-.panel button:not(.plain, .ghost)[aria-pressed="true"] { border-color: var(--brass); background: var(--line) }
+.panel button:not(.plain, .ghost)[aria-pressed="true"] { box-shadow: inset 0 0 0 1px var(--brass); background: var(--line) }
 
 .takeaway { display: flex; flex-wrap: wrap; justify-content: center; gap: 0.25rem }
 
-dialog { border: 1px solid var(--line); background: var(--panel); color: var(--linen) }
+dialog, .toast { border: 1px solid var(--line); background: var(--panel); color: var(--linen) }
+dialog p { color: inherit }
+dialog button { background: var(--line) }
 
 @media (width < 58rem) {
   .restaurant { grid-template: "header" auto "stage" auto "controls" 1fr / minmax(0, 36rem); padding: 0 1rem }
   .restaurant > header { padding: 1.25rem 0 0.5rem; text-align: center }
+  .transport { justify-content: space-around }
   .speedometer { min-height: 2lh; align-content: center; text-align: center }
-  .stage { position: static; height: auto; margin: 0 -0.75rem 0.75rem }
+  .stage { position: static; height: auto; margin: 0 -0.75rem 0.75rem; padding: 0 }
 }

@@ -133,5 +133,5 @@ test "the speedometer doubles with the room" {
   tab.click("Start the room")
   listen(16s)
   tab.click("Pause")
-  expect tab.texts(css(".speedometer")) == ["If it were real: 235 bpm."]
+  expect tab.texts(css(".speedometer")) == ["If the rush were real: 235 bpm."]
 }

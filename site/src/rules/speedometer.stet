@@ -20,10 +20,10 @@ pub fn reading(progress: F64) -> Text {
   per_minute = tempo.round().to_int(0, largest_shown)
     else return "It has doubled {timing.whole_doublings(progress).with_commas()} times."
 
-  shown = "If it were real: {per_minute.with_commas()} bpm"
+  shown = "If the rush were real: {per_minute.with_commas()} bpm"
   if comparison(per_minute) is some(rival) { "{shown}, faster than {rival}." } else { "{shown}." }
 }
 
-expect reading(0.0) == "If it were real: 118 bpm."
-expect reading(4.0) == "If it were real: 1,882 bpm, faster than a hummingbird's heart."
+expect reading(0.0) == "If the rush were real: 118 bpm."
+expect reading(4.0) == "If the rush were real: 1,882 bpm, faster than a hummingbird's heart."
 expect reading(5000.5) == "It has doubled 5,000 times."

@@ -8,7 +8,7 @@
   padding: 0.45rem 0;
   border-radius: 10px;
   background: var(--night);
-  font-size: clamp(0.7rem, 3.4vw, 0.875rem);
+  font-size: clamp(0.7rem, 3.2vw, 0.875rem);
   font-variant-numeric: tabular-nums;
   white-space: nowrap;
 }

@@ -28,12 +28,12 @@ fn hear(mix: Mix) {
 pub view Explainer() {
   <section class="panel" aria-labelledby="trick-title">
     <header>
-      <h2 id="trick-title">"One rhythm, five layers"</h2>
+      <h2 id="trick-title">"Pick a layer"</h2>
       <button class="small" aria-pressed={trick.mix == :together} on.click={hear(:together)}>
         "Hear all five"
       </button>
     </header>
-    <div class="layers" role="group" aria-label="Hear one layer">
+    <div class="layers" role="group" aria-labelledby="trick-title">
       for layer in Layer.all { <LayerButton layer={layer}/> }
     </div>
     <p class="story">

@@ -16,7 +16,7 @@ const full_height = 90.0
 pub view LifeChart() {
   <figure>
     <svg
-      viewBox="-8 -100 516 120"
+      viewBox="-8 -100 516 124"
       role="img"
       aria-label="A layer fades in, speeds up, thins and fades out"
     >
