@@ -21,6 +21,7 @@ test "pieces are laid, softened and cleared, in every ring of the room" {
   tab.click("Table 16: bare")
   tab.click("Table 16: strong plate")
   expect laid_tables(tab) == ["Table 2: strong wine glass", "Table 16: medium plate"]
+  expect tab.texts(css(".tables button")).filter(text => text.contains("•")) == ["2•••", "16••"]
   expect tab.count(css(".ring .piece")) == 10
   expect tab.count(css(".ring [data-table='2'] [data-piece=wine]")) == 5
   expect tab.count(css(".ring [data-table='16'] .cloth.medium")) == 5

@@ -23,6 +23,9 @@ test "a tune outlasts a reload" {
   tab.click("Undo")
   tab.reload()
   expect choices(tab)[0] == "Waiter's march"
+  for step in ["Havana", "Undo", "Redo"] { tab.click(step) }
+  tab.reload()
+  expect choices(tab)[0] == "Havana"
 }
 
 test "a link gives a friend the same tune, with the trick hidden" {

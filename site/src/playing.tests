@@ -135,3 +135,24 @@ test "the speedometer doubles with the room" {
   tab.click("Pause")
   expect tab.texts(css(".speedometer")) == ["If the rush were real: 235 bpm."]
 }
+
+test "the table that's being struck is the one under the spoon" {
+  tab = open_tab("/")
+  tab.set_frame_rate(1)
+  tab.click("Start the room")
+
+  // Rose reaches its fifth table after 16 × log2(68 / 64) seconds.
+  wait(1399ms)
+  tab.click("Pause")
+  struck = tab.bounding_box(css("[data-layer=rose] [data-table='5'] .cloth"))
+  hub = tab.bounding_box(css(".hub"))
+  expect (struck.x + struck.width / 2.0).is_near(hub.x + hub.width / 2.0, 1.0)
+  expect struck.y < hub.y
+}
+
+test "a ring is dark as it enters, and fully lit in the middle" {
+  tab = open_tab("/")
+  rings = ["amber", "rose", "violet", "sky", "jade"].map(name => css(".ring[data-layer={name}]"))
+  expect rings.filter_map(ring => tab.attribute(ring, "opacity"))
+    == ["0.00", "0.83", "1.00", "1.00", "0.83"]
+}
