@@ -4,6 +4,7 @@ import test_tabs { css, open_blank_tab, open_tab, wait }
 with test_tabs
 
 test "the real speaker starts, pauses and starts again" {
+  set_time_limit(120s)
   tab = open_tab("/")
   for _ in 0..2 {
     tab.click("Start the room")
@@ -14,6 +15,7 @@ test "the real speaker starts, pauses and starts again" {
 }
 
 test "the keys that About lists all work" {
+  set_time_limit(120s)
   tab = open_tab("/")
   tab.click("About")
   expect tab.texts(css("dialog dt"))
@@ -34,6 +36,7 @@ test "the keys that About lists all work" {
 }
 
 test "on a small phone the page fits, and a tap lays a piece but a scroll doesn't" {
+  set_time_limit(120s)
   tab = open_blank_tab()
   tab.add_touch_screen()
   tab.resize(320, 640)

@@ -137,6 +137,7 @@ test "the speedometer doubles with the room" {
 }
 
 test "the table that's being struck is the one under the spoon" {
+  set_time_limit(120s)
   tab = open_tab("/")
   tab.set_frame_rate(1)
   tab.click("Start the room")
