@@ -22,6 +22,9 @@ pub table Accent | strength: Int {
   strong         | 3
 }
 
+// The claims about thinning go by strength, so it has to match the names that people see.
+claim Accent.soft.strength < Accent.medium.strength < Accent.strong.strength
+
 pub data Setting { piece: Piece, accent: Accent }
 
 pub data Rhythm { tables: List<Setting?> } where tables.size == table_count

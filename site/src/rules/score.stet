@@ -59,7 +59,8 @@ pub proof fn thinning_only_removes(tight: Tune, loose: Tune, layer: Layer, tick:
   claim if tight.hit_at(layer, tick) is some(hit) { loose.hit_at(layer, tick) == hit }
 }
 
-// If a layer skips an accent, it plays no weaker one in that turn, or in any later turn.
+// If an accent is skipped, no weaker one is kept in that turn, or in any later turn. This goes by
+// mileage, as the drawings do.
 pub proof fn nothing_weaker_follows_a_skip(tune: Tune, mileage: Mileage, later: Mileage) {
   require mileage / table_count <= later / table_count
   require tune.hit_at_mileage(mileage) is none
@@ -68,6 +69,41 @@ pub proof fn nothing_weaker_follows_a_skip(tune: Tune, mileage: Mileage, later: 
       and tune.hit_at_mileage(later) is some(hit) {
     hit.setting.accent.strength >= skipped.accent.strength
   }
+}
+
+const notches_per_turn = table_count * notches_per_table
+
+// Which of its turns a layer is making. This only goes down when the layer starts again.
+spec fn turn_at(pace: Pace, layer: Layer, tick: Size) -> Int {
+  layer.position(pace, tick) / notches_per_turn
+}
+
+spec fn is_at_spoon(pace: Pace, layer: Layer, tick: Size, place: Place) -> Bool {
+  layer.position(pace, tick) % notches_per_turn == place * notches_per_table
+}
+
+// The same holds of what's played: once a piece has passed the spoon in silence, its layer strikes
+// no weaker one in that turn, or in any later turn.
+pub proof fn nothing_weaker_is_struck(
+  tune: Tune,
+  layer: Layer,
+  tick: Size,
+  place: Place,
+  other_tick: Size,
+) {
+  require is_at_spoon(tune.pace, layer, tick, place), tune.hit_at(layer, tick) is none
+  require turn_at(tune.pace, layer, tick) <= turn_at(tune.pace, layer, other_tick)
+
+  claim if tune.rhythm.tables[place] is some(skipped)
+      and tune.hit_at(layer, other_tick) is some(hit) {
+    hit.setting.accent.strength >= skipped.accent.strength
+  }
+
+  nothing_weaker_follows_a_skip(
+    tune,
+    layer.position(tune.pace, tick) / notches_per_table,
+    layer.position(tune.pace, other_tick) / notches_per_table,
+  )
 }
 
 // The slowest ring is never thinned, so every piece that's laid gets struck.
