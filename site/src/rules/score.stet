@@ -1,6 +1,6 @@
 // What the spoon strikes at each tick.
 import ./layers { Layer, Mileage, Pace, notches_per_table }
-import ./rhythm { Place, Rhythm, Setting, table_count }
+import ./rhythm { Place, Rhythm, Setting, places, table_count }
 import ./thinning { HitLimit }
 
 pub data Tune { rhythm: Rhythm, pace: Pace = :brisk, limit: HitLimit = 7 }
@@ -113,4 +113,55 @@ pub proof fn every_piece_is_struck(tune: Tune, layer: Layer, tick: Size, place: 
     == place * notches_per_table
 
   claim tune.hit_at(layer, tick) is not none
+}
+
+// The room covers the tables that `keeps` turns down, and those are just the ones that go unstruck.
+pub proof fn what_is_kept_is_struck(
+  tune: Tune,
+  layer: Layer,
+  tick: Size,
+  place: Place,
+  mileage: Mileage,
+) {
+  require is_at_spoon(tune.pace, layer, tick, place)
+  require mileage / table_count == turn_at(tune.pace, layer, tick)
+
+  claim (tune.hit_at(layer, tick) is not none) == tune.keeps(place, mileage)
+}
+
+// Over a turn, a layer strikes as many pieces as the limit allows, and never falls silent. `ticks`
+// says when each table passes the spoon. At a mileage of m, a layer passes m × ln 2 tables in a
+// doubling's time. 0.6932 is ln 2 rounded up, and 0.6960 is under half a percent more.
+pub proof fn a_turn_is_as_full_as_the_limit_allows(
+  tune: Tune,
+  layer: Layer,
+  start: Mileage,
+  ticks: [Size],
+) {
+  require start % table_count == 0, ticks.size == table_count
+  require every place in places {
+    layer.position(tune.pace, ticks[place]) == (start + place) * notches_per_table
+  }
+
+  spec hits = places.count(place => tune.hit_at(layer, ticks[place]) is not none)
+  spec end = start + table_count
+  spec allowed = tune.limit * tune.pace.seconds * table_count
+  claim hits * end * 6932 <= allowed * 10_000
+  claim hits == tune.rhythm.piece_count() or (hits + 1) * end * 6960 > allowed * 10_000
+  claim hits >= 1 or tune.rhythm.piece_count() == 0
+
+  room = thinning.capacity(tune.limit, tune.pace, start)
+  prove every place in places {
+    (tune.hit_at(layer, ticks[place]) is not none) == thinning.is_kept(tune.rhythm, place, room)
+  } by {
+    what_is_kept_is_struck(tune, layer, ticks[place], place, start)
+  }
+
+  thinning.the_room_is_filled(tune.rhythm, room)
+  count_same(
+    places,
+    place => tune.hit_at(layer, ticks[place]) is not none,
+    place => thinning.is_kept(tune.rhythm, place, room),
+  )
+  prove hits == min(room, tune.rhythm.piece_count())
 }

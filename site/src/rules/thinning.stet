@@ -58,3 +58,59 @@ pub proof fn a_roomy_layer_keeps_everything(rhythm: Rhythm, place: Place, room: 
 
   claim is_kept(rhythm, place, room) == (rhythm.tables[place] is not none)
 }
+
+// Thinning takes away no more than it has to.
+pub proof fn the_room_is_filled(rhythm: Rhythm, room: Int) {
+  require room >= 0
+
+  claim places.count(place => is_kept(rhythm, place, room)) == min(room, rhythm.piece_count())
+
+  the_room_fills_from_the_top(rhythm, room, 0)
+  count_same(
+    places,
+    place => is_kept(rhythm, place, room),
+    place => priority(rhythm, place) > 0 and rank(rhythm, place) < room,
+  )
+  prove count_above(rhythm, 0) == rhythm.piece_count()
+}
+
+spec fn count_above(rhythm: Rhythm, bar: Int) -> Int {
+  places.count(place => priority(rhythm, place) > bar)
+}
+
+proof fn there_are_no_ties(rhythm: Rhythm, one: Place, other: Place) {
+  claim if priority(rhythm, one) == priority(rhythm, other) {
+    one == other or priority(rhythm, one) == 0
+  }
+}
+
+// Lowering the bar by one lets in at most one more table, whose rank is the count so far.
+proof fn the_room_fills_from_the_top(rhythm: Rhythm, room: Int, bar: Int) {
+  require room >= 0, bar >= 0
+  decreases 64 - bar
+
+  claim places.count(place => priority(rhythm, place) > bar and rank(rhythm, place) < room)
+    == min(room, count_above(rhythm, bar))
+
+  if bar >= 64 { return }
+  the_room_fills_from_the_top(rhythm, room, bar + 1)
+  if places.find_where(place => priority(rhythm, place) == bar + 1) is some(at) {
+    prove every i, place in places { i == at or priority(rhythm, place) != bar + 1 } by {
+      there_are_no_ties(rhythm, place, places[at])
+    }
+
+    prove rank(rhythm, places[at]) == count_above(rhythm, bar + 1)
+    count_differs_at(
+      places,
+      at,
+      place => priority(rhythm, place) > bar,
+      place => priority(rhythm, place) > bar + 1,
+    )
+    count_differs_at(
+      places,
+      at,
+      place => priority(rhythm, place) > bar and rank(rhythm, place) < room,
+      place => priority(rhythm, place) > bar + 1 and rank(rhythm, place) < room,
+    )
+  }
+}
