@@ -35,6 +35,8 @@ pub table accent_loudness(accent: Accent) -> F64 {
 }
 
 pub fn note_for(hit: Hit, pace: Pace, mix: Mix) -> Note {
+  claim result.piece == hit.setting.piece
+
   age = timing.age_at_mileage(pace, hit.mileage)
   Note {
     piece: hit.setting.piece,

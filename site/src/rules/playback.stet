@@ -32,15 +32,38 @@ fn Playback.first_tick_from(self, time: F64) -> Size {
   timing.first_tick_from(@tune.pace, @progress_at(max(time, @start_time)))
 }
 
+// One cue for each hit that the score has at this tick, in the layers that are being listened to.
+spec fn Playback.scored_at(self, tick: Size) -> [Cue] {
+  Layer.all.flat_map(layer => @scored_for(layer, tick))
+}
+
+spec fn Playback.scored_for(self, layer: Layer, tick: Size) -> [Cue] {
+  if @mix is :alone(chosen) and layer != chosen { return [] }
+  hit = @tune.hit_at(layer, tick) else return []
+  [Cue { time: @time_of(tick), note: notes.note_for(hit, @tune.pace, @mix) }]
+}
+
 // Returns the cues before `until` that haven't been taken yet. If the caller has fallen behind,
 // those before `now` are dropped, since playing them late would shift them.
 pub fn Playback.take_cues(edit self, now: F64, until: F64) -> List<Cue> {
+  // The cues are just what the score has for a run of ticks. Each run starts where the last one
+  // ended, unless that's already past, so no tick is taken twice.
+  spec from = max(old @next_tick, (old self).first_tick_from(now))
+  claim @next_tick == max(from, (old self).first_tick_from(until))
+  claim identical(result, range_list(from, @next_tick).flat_map(tick => @scored_at(tick)))
+  claim identical(self, Playback { ..old self, next_tick: @next_tick })
+
   first = max(@next_tick, @first_tick_from(now))
   @next_tick = max(first, @first_tick_from(until))
 
   var cues = List<Cue>()
   for tick in first..@next_tick {
-    for layer in Layer.all {
+    invariant identical(cues, range_list(first, tick).flat_map(done => @scored_at(done)))
+
+    spec earlier = cues
+    for at, layer in Layer.all {
+      invariant identical(cues, earlier + Layer.all[..at].flat_map(done => @scored_for(done, tick)))
+
       if not @mix.has(layer) { continue }
       hit = @tune.hit_at(layer, tick) else continue
       cues.push(Cue { time: @time_of(tick), note: notes.note_for(hit, @tune.pace, @mix) })
