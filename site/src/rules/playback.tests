@@ -2,6 +2,7 @@ import math { pi }
 import ./layers { Pace }
 import ./menu { Dish }
 import ./notation
+import ./rhythm { Accent }
 import ./thinning { HitLimit }
 
 fn cues_between(tune: Tune, from: F64, until: F64) -> List<Cue> {
@@ -29,6 +30,75 @@ test "a lone plate is struck when Risset's formula says, and as loudly" (pace: P
     expect cues.any(
       cue => cue.time.is_near(time, 1e-9) and cue.note.loudness.is_near(loudness, 1e-9)
     )
+  }
+}
+
+// Among equal accents, the tables that come first here last longest.
+const lasting_order = [0, 8, 12, 4, 14, 6, 10, 2, 15, 7, 11, 3, 13, 5, 9, 1]
+
+// A plain model of what one ring plays in a doubling. It has no ticks, and calls none of the rules.
+fn modeled_ring(tune: Tune, ring: Int, least_volume: F64) -> List<Cue> {
+  var strongest_first = List<(Int, F64)>()
+  for (accent, level) in [(Accent.strong, 1.0), (:medium, 0.58), (:soft, 0.3)] {
+    for place in lasting_order {
+      if tune.rhythm.tables[place]?.accent == accent { strongest_first.push((place, level)) }
+    }
+  }
+
+  seconds = tune.pace.seconds
+  start = 2 * seconds * 2.pow(ring)
+  var cues = List<Cue>()
+  for turn in start..2 * start by 16 {
+    room = tune.limit * seconds * 23 / (turn + 16)
+    for (place, level) in strongest_first[..min(room, strongest_first.size)] {
+      setting = tune.rhythm.tables[place] else panic("only pieces are listed")
+      part = (F64(turn + place) / F64(start)).log2()
+      life = (F64(ring) + part) / 5.0
+      note = Note {
+        piece: setting.piece,
+        loudness: level * max(0.5 - 0.5 * (2.0 * pi * life).cos(), least_volume),
+        damping: 3.0 * F64(seconds) / (F64(turn + place) * 2.0.ln()),
+        pan: 0.8 * life - 0.4,
+      }
+
+      cues.push(Cue { time: part * F64(seconds), note })
+    }
+  }
+
+  cues.sorted_by(cue => cue.time)
+}
+
+fn expect_as_modeled(tune: Tune, mix: Mix, doublings: Int) {
+  expected = match mix {
+    :together => [0, 1, 2, 3, 4].flat_map(ring => modeled_ring(tune, ring, 0.0))
+    :alone(layer) => modeled_ring(tune, (Int(layer) + doublings) % 5, 0.35)
+  }
+
+  start = F64(doublings * tune.pace.seconds)
+  var playback = Playback(tune, 0.0, 0.0, mix: mix)
+
+  // A layer moves from left to right, so this sorts the cues by ring, and then by time.
+  cues = playback.take_cues(start, start + F64(tune.pace.seconds)).sorted_by(cue => cue.note.pan)
+  expect cues.map(cue => cue.note.piece) == expected.map(cue => cue.note.piece)
+  for index, cue in cues {
+    model = expected[index]
+    expect cue.time.is_near(start + model.time, 1e-9)
+    expect cue.note.loudness.is_near(model.note.loudness, 1e-9)
+    expect cue.note.damping.is_near(model.note.damping, 1e-9)
+    expect cue.note.pan.is_near(model.note.pan, 1e-9)
+  }
+}
+
+test "any tune is played as a plain model says" (tune: Tune, mix: Mix, doublings: u8) {
+  expect_as_modeled(tune, mix, doublings)
+}
+
+test "the menu is played as a plain model says, at every pace and limit" {
+  tune = Tune { rhythm: Dish.all[each(0..Dish.all.size)].rhythm() }
+  for pace in Pace.all {
+    for limit in 3..=16 {
+      expect_as_modeled(Tune { ..tune, pace, limit }, :together, 0)
+    }
   }
 }
 
