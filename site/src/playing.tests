@@ -1,6 +1,8 @@
 import test_tabs { BrowserTab, css, open_tab, wait }
-import ./listening { Ear, FakeSpeaker, expect_same, listen, undisturbed }
+import ./listening { Ear, FakeSpeaker, expect_same, first_note, listen, undisturbed }
 import ./rules/menu { Dish }
+import ./rules/mixing { expect_loop_of }
+import ./rules/playback { Cue }
 import ./rules/score { Tune }
 import ./state/speaker { Speaker }
 
@@ -156,4 +158,27 @@ test "a ring is dark as it enters, and fully lit in the middle" {
   rings = ["amber", "rose", "violet", "sky", "jade"].map(name => css(".ring[data-layer={name}]"))
   expect rings.filter_map(ring => tab.attribute(ring, "opacity"))
     == ["0.00", "0.83", "1.00", "1.00", "0.83"]
+}
+
+test "the downloaded loop has what the page plays, even while one layer is being heard alone" {
+  set_time_limit(120s)
+  tab = open_tab("/")
+  tab.set_frame_rate(1)
+  for choice in ["Dinner rush", "8 s"] { tab.click(choice) }
+  tab.type(css("[type=range]"), "5")
+  tab.click("Start the room")
+  listen(9s)
+  played = Ear.heard()
+    .map(cue => Cue { ..cue, time: cue.time - first_note })
+    .filter(cue => cue.time < 7.999)
+
+  tab.click("Reveal the trick")
+  tab.click("Download a loop")
+  bytes = tab.downloads()[0].body
+  var samples = List<F64>()
+  for at in 44..bytes.size by 2 {
+    samples.push(F64(i16.wrap(bytes.le16(at) else panic("half a sample"))) / 32_767.0)
+  }
+
+  expect_loop_of(played, samples, 7)
 }
