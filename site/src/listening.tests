@@ -7,13 +7,19 @@ import ./state/speaker { Speaker }
 pub port Ear {
   // The cues that have started, and weren't taken back first.
   heard() -> List<Cue>
+
+  // Moves the speaker's clock on at once, as it would while the page was asleep. It then stands
+  // still until the page's clock has caught up.
+  skip(time: Duration)
 }
 
-pub data FakeSpeaker { born: Moment, cues: List<Cue> = [] }
+pub data FakeSpeaker { born: Moment, skipped_to: Duration = 0s, cues: List<Cue> = [] }
 
 pub fn FakeSpeaker.new() -> FakeSpeaker { FakeSpeaker { born: Clock.now() } }
 
-fn FakeSpeaker.seconds(self) -> F64 { F64((Clock.now() - @born).ms()) / 1000.0 }
+fn FakeSpeaker.elapsed(self) -> Duration { max(Clock.now() - @born, @skipped_to) }
+
+fn FakeSpeaker.seconds(self) -> F64 { F64(@elapsed().ms()) / 1000.0 }
 
 pub FakeSpeaker is Speaker {
   fn wake(self) -> Bool { true }
@@ -33,6 +39,8 @@ pub FakeSpeaker is Ear {
     now = @seconds()
     @cues.filter(cue => cue.time <= now)
   }
+
+  fn skip(edit self, time: Duration) { @skipped_to = @elapsed() + time }
 }
 
 // The player gives the speaker this much notice, so it's when the first note sounds.
@@ -54,4 +62,10 @@ pub fn expect_same(heard: [Cue], expected: [Cue]) {
 // steps.
 pub fn listen(time: Duration) {
   for _ in 0..time.ms() / 250 { wait(250ms) }
+}
+
+// The sound goes on for this long, and the page only wakes at the end of it.
+pub fn doze(time: Duration) {
+  Ear.skip(time)
+  wait(time)
 }

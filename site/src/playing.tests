@@ -1,5 +1,5 @@
 import test_tabs { BrowserTab, css, open_tab, wait }
-import ./listening { Ear, FakeSpeaker, expect_same, first_note, listen, undisturbed }
+import ./listening { Ear, FakeSpeaker, doze, expect_same, first_note, listen, undisturbed }
 import ./rules/menu { Dish }
 import ./rules/mixing { expect_loop_of }
 import ./rules/playback { Cue }
@@ -51,6 +51,18 @@ test "a hidden tab goes on playing" {
   tab.hide()
   listen(10s)
   expect_same(Ear.heard(), undisturbed(house, 10.0))
+}
+
+test "a hidden tab that only wakes once a second misses nothing, even if it wakes a little late" {
+  tab = open_tab("/")
+  tab.click("Start the room")
+  tab.hide()
+  for _ in 0..8 {
+    doze(1s)
+    doze(1250ms)
+  }
+
+  expect_same(Ear.heard(), undisturbed(house, 18.0))
 }
 
 test "each ring turns twice as far as the one outside it, and then takes the next one's place" {
