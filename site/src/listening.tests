@@ -13,6 +13,10 @@ pub port Ear {
   skip(time: Duration)
 }
 
+// A cue has to cross to the audio thread, which works ahead of the clock. So one that's given with
+// less notice than this may start late.
+const least_notice = 0.05
+
 pub data FakeSpeaker { born: Moment, skipped_to: Duration = 0s, cues: List<Cue> = [] }
 
 pub fn FakeSpeaker.new() -> FakeSpeaker { FakeSpeaker { born: Clock.now() } }
@@ -27,7 +31,7 @@ pub FakeSpeaker is Speaker {
   fn heard_time(self) -> F64 { @seconds() }
 
   fn play(edit self, cue: Cue) {
-    if cue.time < @seconds() { panic("a cue came too late to be played on time") }
+    if cue.time < @seconds() + least_notice { panic("a cue came too late to be played on time") }
     @cues.push(cue)
   }
 

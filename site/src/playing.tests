@@ -65,6 +65,18 @@ test "a hidden tab that only wakes once a second misses nothing, even if it wake
   expect_same(Ear.heard(), undisturbed(house, 18.0))
 }
 
+test "after a stall, a hit that's too close to start on time is dropped too" {
+  tab = open_tab("/")
+  tab.click("Start the room")
+  tab.hide()
+
+  // The page wakes 10 milliseconds before all five layers strike their first tables.
+  doze(16_050ms)
+  listen(2s)
+  rest = undisturbed(house, 18.05).filter(cue => cue.time >= 16.11)
+  expect_same(Ear.heard(), undisturbed(house, 1.5) + rest)
+}
+
 test "each ring turns twice as far as the one outside it, and then takes the next one's place" {
   tab = open_tab("/")
   tab.set_frame_rate(2)

@@ -25,5 +25,7 @@ pub fn expect_loop_of(cues: [Cue], samples: [F64], stride: Int) {
   found = List.filled_by(expected.size, index => samples[index * stride])
   gain = if cues.is_empty() { 1.0 } else { found.sum(x => x.abs()) / expected.sum(x => x.abs()) }
   expect gain > 0.0
-  for index, sample in found { expect sample.is_near(gain * expected[index], 1.0 / 32_767.0) }
+  for index, sample in found {
+    expect sample.is_near(gain * expected[index], 1.0 / 32_767.0)
+  }
 }

@@ -44,16 +44,16 @@ spec fn Playback.scored_for(self, layer: Layer, tick: Size) -> [Cue] {
 }
 
 // Returns the cues before `until` that haven't been taken yet. If the caller has fallen behind,
-// those before `now` are dropped, since playing them late would shift them.
-pub fn Playback.take_cues(edit self, now: F64, until: F64) -> List<Cue> {
+// those before `earliest` are dropped, since playing them late would shift them.
+pub fn Playback.take_cues(edit self, earliest: F64, until: F64) -> List<Cue> {
   // The cues are just what the score has for a run of ticks. Each run starts where the last one
   // ended, unless that's already past, so no tick is taken twice.
-  spec from = max(old @next_tick, (old self).first_tick_from(now))
+  spec from = max(old @next_tick, (old self).first_tick_from(earliest))
   claim @next_tick == max(from, (old self).first_tick_from(until))
   claim identical(result, range_list(from, @next_tick).flat_map(tick => @scored_at(tick)))
   claim identical(self, Playback { ..old self, next_tick: @next_tick })
 
-  first = max(@next_tick, @first_tick_from(now))
+  first = max(@next_tick, @first_tick_from(earliest))
   @next_tick = max(first, @first_tick_from(until))
 
   var cues = List<Cue>()

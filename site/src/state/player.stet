@@ -52,10 +52,11 @@ task queue_notes {
   start_time = Speaker.now() + notice
   var playing = Playback(editor.tune, start_time, cut_off(start_time), mix: trick.mix)
   @current = playing
+  var earliest = start_time
   loop {
-    now = Speaker.now()
-    for cue in playing.take_cues(now, now + lookahead) { Speaker.play(cue) }
+    for cue in playing.take_cues(earliest, Speaker.now() + lookahead) { Speaker.play(cue) }
     await sleep(200ms)
+    earliest = Speaker.now() + notice
   }
 }
 
