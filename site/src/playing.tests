@@ -77,6 +77,22 @@ test "after a stall, a hit that's too close to start on time is dropped too" {
   expect_same(Ear.heard(), undisturbed(house, 1.5) + rest)
 }
 
+test "a change at the very instant of a hit neither repeats it nor loses it" {
+  tab = open_tab("/")
+  tab.set_frame_rate(1)
+  tab.click("8 s")
+
+  // From the last two starts, seconds and progress round to opposite sides of that hit.
+  wait(each(0ms, 230ms, 7970ms))
+  tab.click("Start the room")
+  listen(8s)
+  tab.type(css("[type=range]"), "8")
+  listen(250ms)
+
+  // Only a layer that's just entering is silent, so there's one such hit in each doubling.
+  expect Ear.heard().count(cue => cue.note.loudness == 0.0) == 2
+}
+
 test "each ring turns twice as far as the one outside it, and then takes the next one's place" {
   tab = open_tab("/")
   tab.set_frame_rate(2)

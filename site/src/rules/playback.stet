@@ -32,6 +32,8 @@ fn Playback.first_tick_from(self, time: F64) -> Size {
   timing.first_tick_from(@tune.pace, @progress_at(max(time, @start_time)))
 }
 
+pub fn Playback.first_tick_time_from(self, time: F64) -> F64 { @time_of(@first_tick_from(time)) }
+
 // One cue for each hit that the score has at this tick, in the layers that are being listened to.
 spec fn Playback.scored_at(self, tick: Size) -> [Cue] {
   Layer.all.flat_map(layer => @scored_for(layer, tick))

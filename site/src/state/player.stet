@@ -40,8 +40,14 @@ pub fn preview(setting: Setting) {
 
 // Ends the current playback at `time`, and returns the progress from which to carry on.
 fn cut_off(time: F64) -> F64 {
-  Speaker.cancel_from(time)
-  ended = @current.take() else return @progress
+  ended = @current.take() else {
+    Speaker.cancel_from(time)
+    return @progress
+  }
+
+  // This goes by the tick from which the next playback starts. Going by `time`, rounding could
+  // repeat or lose a hit that falls just at the cut.
+  Speaker.cancel_from(ended.first_tick_time_from(time))
   ended.progress_at(time)
 }
 
