@@ -1,0 +1,92 @@
+// Serves the built site on the loopback address, and runs functions in it, in Chromium.
+import { spawn } from "node:child_process"
+import { once } from "node:events"
+import { existsSync } from "node:fs"
+import { mkdtemp, readFile, rm } from "node:fs/promises"
+import { createServer } from "node:http"
+import { tmpdir } from "node:os"
+import { delimiter, extname, join } from "node:path"
+
+const types = { ".html": "text/html", ".js": "text/javascript", ".svg": "image/svg+xml" }
+
+async function serve(folder) {
+  const server = createServer(async (request, response) => {
+    const { pathname } = new URL(request.url, "http://127.0.0.1")
+    const file = join(folder, pathname === "/" ? "index.html" : pathname)
+    const body = await readFile(file).catch(() => null)
+    response.writeHead(body ? 200 : 404, { "content-type": types[extname(file)] ?? "text/plain" })
+    response.end(body)
+  })
+  await once(server.listen(0, "127.0.0.1"), "listening")
+  return server
+}
+
+// This goes by the same variables as Stet's own page tests.
+function launch(profile) {
+  const { CHROME, CHROME_PATH, PATH, STET_NO_BROWSER_SANDBOX } = process.env
+  const onPath = ["chrome-headless-shell", "chromium", "chromium-browser", "google-chrome"]
+    .flatMap(name => PATH.split(delimiter).map(folder => join(folder, name)))
+  const program = CHROME || CHROME_PATH || onPath.find(existsSync)
+  if (!program) throw new Error("Chromium isn't on PATH, and CHROME_PATH isn't set.")
+
+  const flags = [
+    "--headless",
+    "--mute-audio",
+    "--disable-background-networking",
+    "--remote-debugging-pipe",
+    `--user-data-dir=${profile}`,
+  ]
+  if (STET_NO_BROWSER_SANDBOX === "1") flags.push("--no-sandbox")
+  return spawn(program, flags, { stdio: ["ignore", "ignore", "ignore", "pipe", "pipe"] })
+}
+
+// Returns a function that sends a DevTools command. Each message is JSON, and ends in a zero byte.
+function connect(chromium) {
+  const [, , , commands, replies] = chromium.stdio
+  const waiting = []
+  let unread = ""
+  replies.setEncoding("utf8").on("data", text => {
+    const messages = (unread + text).split("\0")
+    unread = messages.pop()
+    for (const { id, result, error } of messages.map(message => JSON.parse(message))) {
+      if (error) waiting[id]?.reject(new Error(error.message))
+      else waiting[id]?.resolve(result)
+    }
+  })
+  chromium.on("exit", () => waiting.forEach(call => call.reject(new Error("Chromium has quit."))))
+
+  return (method, params, sessionId) => new Promise((resolve, reject) => {
+    const id = waiting.push({ resolve, reject }) - 1
+    commands.write(JSON.stringify({ id, method, params, sessionId }) + "\0")
+  })
+}
+
+export async function openSite(folder) {
+  const profile = await mkdtemp(join(tmpdir(), "restaurant-"))
+  const chromium = launch(profile)
+  const exited = once(chromium, "exit")
+  const send = connect(chromium)
+  const server = await serve(folder)
+
+  return {
+    // Runs `script` in a new tab at `address`, waits for it, and throws whatever it throws.
+    async run(address, script) {
+      const { targetId } = await send("Target.createTarget", { url: "about:blank" })
+      const { sessionId } = await send("Target.attachToTarget", { targetId, flatten: true })
+      const url = `http://127.0.0.1:${server.address().port}${address}`
+      await send("Browser.setDownloadBehavior", { behavior: "deny" })
+      await send("Page.navigate", { url }, sessionId)
+      const options = { expression: script, awaitPromise: true, userGesture: true }
+      const { exceptionDetails } = await send("Runtime.evaluate", options, sessionId)
+      await send("Target.closeTarget", { targetId })
+      if (exceptionDetails) throw new Error(exceptionDetails.exception.description)
+    },
+
+    async close() {
+      server.close()
+      send("Browser.close").catch(() => {})
+      await exited
+      await rm(profile, { recursive: true, force: true, maxRetries: 10 })
+    },
+  }
+}

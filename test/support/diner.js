@@ -1,0 +1,48 @@
+// What a check can do in the page. This runs in the tab.
+
+function expect(condition, message) {
+  if (!condition) throw new Error(message)
+}
+
+const sleep = ms => new Promise(resolve => setTimeout(resolve, ms))
+
+// Waits for `find` to give something, and returns it.
+async function waitFor(what, find) {
+  const deadline = performance.now() + 30_000
+  while (!find()) {
+    expect(performance.now() < deadline, `gave up waiting for ${what}`)
+    await sleep(20)
+  }
+  return find()
+}
+
+async function click(label) {
+  const control = await waitFor(label, () =>
+    [...document.querySelectorAll("button, label")].find(it => it.textContent.startsWith(label)))
+  control.click()
+  await sleep(0)
+}
+
+const peak = samples => samples.reduce((most, sample) => Math.max(most, Math.abs(sample)), 0)
+
+// Leaves the page the browser's live audio, and listens in just before the loudspeaker.
+function eavesdrop() {
+  const tap = {}
+  window.AudioContext = class extends AudioContext {
+    #analyser = new AnalyserNode(this, { fftSize: 32_768 })
+
+    constructor(options) {
+      super(options)
+      this.#analyser.connect(super.destination)
+      tap.context = this
+      tap.loudness = () => {
+        const samples = new Float32Array(this.#analyser.fftSize)
+        this.#analyser.getFloatTimeDomainData(samples)
+        return peak(samples)
+      }
+    }
+
+    get destination() { return this.#analyser }
+  }
+  return tap
+}
