@@ -5,7 +5,7 @@ import { readFileSync } from "node:fs"
 import { after, test } from "node:test"
 import { openSite } from "./support/chromium.mjs"
 
-const helpers = ["diner.js"]
+const helpers = ["diner.js", "studio.js"]
   .map(name => readFileSync(new URL(`support/${name}`, import.meta.url), "utf8"))
   .join("\n")
 
@@ -19,6 +19,8 @@ function check(title, tune, body) {
 // This has every piece and every accent.
 const rush = "p3f1w2f1s3f1t2f1p3f1w2t1s3w1t2f1.frantic.7"
 
+const onePlate = `p3${"--".repeat(15)}.brisk.7`
+
 check("live sound comes out, and a start wakes it after a phone call", rush, async () => {
   const tap = eavesdrop()
   await click("Start the room")
@@ -29,4 +31,73 @@ check("live sound comes out, and a start wakes it after a phone call", rush, asy
   await tap.context.suspend()
   await click("Start the room")
   await waitFor("sound after the call", () => tap.loudness() > 0.1)
+})
+
+check("without its effects, the speaker plays just what's in the loop", rush, async () => {
+  bypassEffects()
+  const [heard] = await record(10)
+  await expectTheLoop(heard)
+})
+
+check("stopping and starting at once doubles no note, and cuts none short", rush, async () => {
+  async function stopAndStart() {
+    await click("Pause")
+    await click("Start the room")
+  }
+
+  bypassEffects()
+  const [heard] = await record(6, { 2: stopAndStart, 3: stopAndStart })
+  await expectTheLoop(heard)
+})
+
+check("with its effects, both ears hear the loop, in time", rush, async () => {
+  const ears = await record(10)
+  const loop = await loopOnRepeat()
+
+  // Chromium's limiter holds everything back by the same 6 milliseconds.
+  const limiterDelay = 264
+  for (const heard of ears.map(ear => ear.subarray(limiterDelay))) {
+    for (let from = 2; from < 9; from += 0.5) {
+      const [found, expected] = [heard, loop].map(samples => between(samples, from, from + 0.5))
+      expect(peak(found) > 0.1, `it's nearly silent at ${from} s`)
+      const alike = likeness(found, expected)
+      expect(alike > 0.9, `the likeness is only ${alike} at ${from} s`)
+    }
+  }
+})
+
+check("a pause takes back the notes that were queued", rush, async () => {
+  const [heard] = await record(4, { 1: () => sleep(300).then(() => click("Pause")) })
+  expect(peak(between(heard, 0.5, 1)) > 0.1, "it's nearly silent before the pause")
+  expect(peak(between(heard, 2, 4)) < 0.01, `it goes on at ${peak(between(heard, 2, 4))}`)
+})
+
+check("the slowest layer is on the left, and the fastest on the right", rush, async () => {
+  await click("Reveal the trick")
+  const [left, right] = await record(7, { 1: () => click("Amber"), 4: () => click("Jade") })
+  const balance = at => level(between(right, at, at + 2)) / level(between(left, at, at + 2))
+  expect(balance(2) < 0.8, `Amber's right is ${balance(2)} of its left`)
+  expect(balance(5) > 1.25, `Jade's right is ${balance(5)} of its left`)
+})
+
+for (const piece of "pstwf") {
+  check(`sixteen of ${piece}3 don't clip`, `${`${piece}3`.repeat(16)}.frantic.16`, async () => {
+    for (const ear of await record(5)) {
+      expect(0.5 < peak(ear) && peak(ear) < 1, `the peak is ${peak(ear)}`)
+    }
+  })
+}
+
+check("the room turns with what the ear hears, and not with the clock", onePlate, async () => {
+  async function look() {
+    for (let frame = 0; frame < 5; frame++) await new Promise(requestAnimationFrame)
+    const turntable = document.querySelector("[data-layer=amber] .turntable")
+
+    // Amber starts at table 32, each is 22.5 degrees, and it gets twice as far every 16 seconds.
+    const tables = -turntable.transform.baseVal[0].angle / 22.5
+    const shown = firstNote + 16 * Math.log2(1 + tables / 32)
+    expect(Math.abs(shown - (2 - latency)) < 0.03, `it shows the room at ${shown} s`)
+  }
+
+  await record(3, { 2: look })
 })
