@@ -28,6 +28,22 @@ test "a tune outlasts a reload" {
   expect choices(tab)[0] == "Havana"
 }
 
+test "of two tabs, the one that was changed last is saved, whole" {
+  (one, other) = (open_tab("/"), open_tab("/"))
+  one.click("Havana")
+  order_the_march(other)
+  one.click("32 s")
+  other.reload()
+  expect choices(other) == ["Havana", "32 s", "7 hits a second"]
+}
+
+test "Undo leaves the pace and the limit alone" {
+  tab = open_tab("/")
+  order_the_march(tab)
+  tab.click("Undo")
+  expect choices(tab) == ["House special", "8 s", "4 hits a second"]
+}
+
 test "a link gives a friend the same tune, with the trick hidden" {
   tab = open_tab("/")
   order_the_march(tab)

@@ -17,7 +17,12 @@ pub port Ear {
 // less notice than this may start late.
 const least_notice = 0.05
 
-pub data FakeSpeaker { born: Moment, skipped_to: Duration = 0s, cues: List<Cue> = [] }
+pub data FakeSpeaker {
+  born: Moment,
+  is_awake: Bool = false,
+  skipped_to: Duration = 0s,
+  cues: List<Cue> = [],
+}
 
 pub fn FakeSpeaker.new() -> FakeSpeaker { FakeSpeaker { born: Clock.now() } }
 
@@ -26,11 +31,16 @@ fn FakeSpeaker.elapsed(self) -> Duration { max(Clock.now() - @born, @skipped_to)
 fn FakeSpeaker.seconds(self) -> F64 { F64(@elapsed().ms()) / 1000.0 }
 
 pub FakeSpeaker is Speaker {
-  fn wake(self) -> Bool { true }
+  fn wake(edit self) -> Bool {
+    @is_awake = true
+    true
+  }
+
   fn now(self) -> F64 { @seconds() }
   fn heard_time(self) -> F64 { @seconds() }
 
   fn play(edit self, cue: Cue) {
+    if not @is_awake { panic("the real speaker is silent until it's woken") }
     if cue.time < @seconds() + least_notice { panic("a cue came too late to be played on time") }
     @cues.push(cue)
   }

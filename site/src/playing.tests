@@ -193,6 +193,20 @@ test "the table that's being struck is the one under the spoon" {
   expect struck.y < hub.y
 }
 
+test "with reduced motion, the tables don't turn, but the music plays" {
+  set_time_limit(120s)
+  tab = open_tab("/")
+  tab.set_reduced_motion(true)
+  tab.set_frame_rate(1)
+  tab.click("Start the room")
+  listen(1s)
+  tab.click("Pause")
+  first = tab.bounding_box(css("[data-layer=rose] [data-table='1'] .cloth"))
+  hub = tab.bounding_box(css(".hub"))
+  expect (first.x + first.width / 2.0).is_near(hub.x + hub.width / 2.0, 1.0)
+  expect_same(Ear.heard(), undisturbed(house, 1.0))
+}
+
 test "a ring is dark as it enters, and fully lit in the middle" {
   tab = open_tab("/")
   rings = ["amber", "rose", "violet", "sky", "jade"].map(name => css(".ring[data-layer={name}]"))
