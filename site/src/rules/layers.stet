@@ -79,6 +79,22 @@ pub proof fn layers_turn_smoothly(pace: Pace, tick: Size, next: Size, layer: Lay
   spec starts_again = ring == layer_count - 1 and layer.ring_at(pace, next) == 0
   claim starts_again
     or layer.position(pace, next) == layer.position(pace, tick) + notches_per_tick(ring)
+  claim notches_per_tick(ring) > 0
+}
+
+// A doubling later, a layer has turned exactly twice as far, unless it has started again.
+pub proof fn a_doubling_doubles(pace: Pace, tick: Size, later: Size, layer: Layer) {
+  require later == tick + pace.ticks(), layer.ring_at(pace, tick) < layer_count - 1
+
+  claim layer.position(pace, later) == 2 * layer.position(pace, tick)
+}
+
+// No table slips past the spoon between two ticks, where the score would never see it.
+pub proof fn every_table_meets_a_tick(pace: Pace, tick: Size, next: Size, layer: Layer) {
+  require next == tick + 1
+
+  spec next_table = (layer.position(pace, tick) / notches_per_table + 1) * notches_per_table
+  claim layer.position(pace, next) <= next_table
 }
 
 pub proof fn each_layer_takes_the_next_ones_place(
