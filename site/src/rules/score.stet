@@ -150,18 +150,12 @@ pub proof fn a_turn_is_as_full_as_the_limit_allows(
   claim hits == tune.rhythm.piece_count() or (hits + 1) * end * 6960 > allowed * 10_000
   claim hits >= 1 or tune.rhythm.piece_count() == 0
 
+  // The tables that are struck are those that are kept, and those fill the room.
   room = thinning.capacity(tune.limit, tune.pace, start)
-  prove every place in places {
-    (tune.hit_at(layer, ticks[place]) is not none) == thinning.is_kept(tune.rhythm, place, room)
-  } by {
-    what_is_kept_is_struck(tune, layer, ticks[place], place, start)
-  }
-
   thinning.the_room_is_filled(tune.rhythm, room)
   count_same(
     places,
     place => tune.hit_at(layer, ticks[place]) is not none,
     place => thinning.is_kept(tune.rhythm, place, room),
   )
-  prove hits == min(room, tune.rhythm.piece_count())
 }

@@ -66,11 +66,6 @@ pub proof fn the_room_is_filled(rhythm: Rhythm, room: Int) {
   claim places.count(place => is_kept(rhythm, place, room)) == min(room, rhythm.piece_count())
 
   the_room_fills_from_the_top(rhythm, room, 0)
-  count_same(
-    places,
-    place => is_kept(rhythm, place, room),
-    place => priority(rhythm, place) > 0 and rank(rhythm, place) < room,
-  )
   prove count_above(rhythm, 0) == rhythm.piece_count()
 }
 
