@@ -68,6 +68,15 @@ test "opening a link doesn't cost you your own rhythm" {
   expect choices(tab)[0] == "Havana"
 }
 
+test "choosing what a link already has doesn't save it over your own rhythm" {
+  tab = open_tab("/")
+  tab.click("Havana")
+  tab.visit(march_link)
+  tab.click(each("Waiter's march", "8 s"))
+  tab.visit("/")
+  expect choices(tab) == ["Havana", "16 s", "7 hits a second"]
+}
+
 test "a change to a link's tune outlasts a reload" {
   tab = open_tab(march_link)
   tab.click("32 s")

@@ -60,6 +60,7 @@ pub fn step_forward() {
 }
 
 pub fn set_pace(pace: Pace) {
+  if pace == @tune.pace { return }
   @tune.pace = pace
   save()
 }
