@@ -21,43 +21,61 @@ It's written in Stet, whose pages are experimental. It has only been tried in Ch
   Pieces that are thinned out get a silver cover. A new doubling time keeps the tempo, but may jump
   to another place in the bar. Undo leaves these two settings alone.
 - **Copy a link** for a friend, or **download a loop**: one doubling of all five layers, as a WAV
-  file that speeds up forever on repeat.
+  file that speeds up forever on repeat. It's mono, without the room's echo or limiter.
 
 The tune that you last changed, in any tab, is saved in your browser. A friend's link only replaces
 it once you change something.
 
 ## The rules
 
-The score is worked out in whole-number ticks. These are **proved** of it, for every rhythm and
-setting. The claims are in `layers.stet`, `thinning.stet` and `score.stet`, in `site/src/rules`.
+The score is worked out in whole-number ticks. These are **proved** of it, for every rhythm, pace
+and limit. The claims are in `layers.stet`, `thinning.stet`, `score.stet` and `playback.stet`, in
+`site/src/rules`.
 
 1. **Neighboring layers run at exactly two to one.** At every tick, the faster has turned exactly
    twice as far. No two layers have the same speed, and none stalls or jumps, except the fastest as
    it starts again.
 2. **After one doubling, the hits are the same.** Each layer plays just what the layer ahead of it
    played a doubling earlier, thinning included.
-3. **Thinning removes weak accents before strong ones.** If a layer skips an accent, it plays no
-   weaker one in that turn or any later one, until it starts again. The slowest layer is never thinned.
+3. **Thinning removes weak accents before strong ones.** If a piece passes the spoon in silence, its
+   layer plays no weaker one in that turn or any later one, until it starts again. The slowest layer
+   is never thinned.
 4. **Thinning never shifts a hit.** Every hit comes exactly as its own table passes the spoon. What
    is played under a tight limit is played at the same tick under a looser one.
+5. **A layer stays under the limit, and is thinned no more than that takes,** to within half a
+   percent. This goes by its speed at the end of each turn. If any piece is laid, every turn has a
+   hit.
+6. **The notes that are listed for playing are the score's.** For a run of ticks, there's one note,
+   of the right piece, for each hit of the layers that you're listening to, and no other. A playback
+   lists no tick twice.
+
+The proofs stop at that list. They're about one tune that's left alone, so a change in the middle of
+a turn starts the rules afresh. They don't rule out a panic. The ranges of numbers, such as a
+table's place, are checked at run time wherever they aren't proved.
 
 These are **only tested**:
 
-- Turning ticks into seconds, the fades, and that each doubling is as loud as the first. Times and
-  volumes are compared with Risset's formula.
-- That a thinned layer stays under its limit, and keeps as many pieces as it has room for. Among
-  equal accents, offbeats go first.
-- That the page plays the score through pauses, edits, the reveal and a hidden tab. After a stall,
-  missed hits are dropped and not played late. The tests listen through a fake speaker. Of the real
-  one, they only check that it runs without an error.
-- The drawings and figures, the synthesized sounds, the WAV file, links and saving.
+- Turning ticks into seconds and back, and each note's volume, damping and place in the stereo.
+  They're compared with a plain model of Risset's formula. Among equal accents, offbeats go first.
+- That the page gives those notes to the speaker through pauses, edits, the reveal and a hidden tab
+  that wakes once a second. After a stall, hits that can't start on time are dropped and not played
+  late. These tests listen through a fake speaker.
+- That the downloaded loop has what the page plays, sample by sample.
+- The real speaker. `test/speaker.mjs` records the built page in Chromium, and compares that with
+  the loop: sample by sample with the effects taken out, and more loosely with them in. It also
+  checks pauses, stereo, clipping, and that the room turns with what the ear hears. The script moves
+  the audio clock itself. On the live clock, it only checks that sound starts, stops and resumes.
+- The drawings and figures, including that the covers, chimes and chart show what's played.
+- The synthesized sounds, links and saving.
 
-Whether the illusion fools your ear is neither proved nor tested.
+**Nothing checks** whether the illusion fools your ear, that the echo is there, or the fallback for
+a browser that won't copy a link.
 
 ## The code
 
 In `site/src`, `rules/` has plain functions, `state/` has the vars and the speaker, and `views/`
-has the markup. The page tests are beside `app.stet`.
+has the markup. The page tests are beside `app.stet`. The speaker's test is in JavaScript, since a
+page test can't hear Web Audio. To run it alone: `stet build && SITE=site/tmp/site test/speaker.mjs`.
 
 It uses Stet's look, icons, dialog, toasts, shortcuts and extra/undo. It leaves out
 extra/data_table, since the five layers are a row of buttons with nothing to sort or filter, and
