@@ -28,13 +28,13 @@ test "a tune outlasts a reload" {
   expect choices(tab)[0] == "Havana"
 }
 
-test "of two tabs, the one that was changed last is saved, whole" {
+test "a tab that was left open doesn't erase what was made in another" {
   (one, other) = (open_tab("/"), open_tab("/"))
   one.click("Havana")
   order_the_march(other)
+  other.close()
   one.click("32 s")
-  other.reload()
-  expect choices(other) == ["Havana", "32 s", "7 hits a second"]
+  expect choices(open_tab("/")) == ["Waiter's march", "32 s", "4 hits a second"]
 }
 
 test "Undo leaves the pace and the limit alone" {
