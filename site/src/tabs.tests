@@ -1,0 +1,93 @@
+// Random changes in several tabs of one browser, against a plain record of what should be saved.
+import random
+import test_tabs { BrowserTab, css, open_tab }
+import ./listening { Ear, FakeSpeaker }
+import ./rules/layers { Pace }
+import ./rules/menu { Dish }
+import ./rules/rhythm { Place }
+import ./rules/score { Tune }
+import ./rules/thinning { HitLimit }
+import ./rules/ticket
+import ./state/speaker { Speaker }
+
+with test_tabs, Speaker, Ear = FakeSpeaker()
+
+const house = Tune { rhythm: Dish.house.rhythm() }
+
+type Change = order(Dish) | press(Place) | pace(Pace) | limit(HitLimit)
+
+fn random_change(edit rng: random.Rng) -> Change {
+  match rng.below(4) {
+    0 => :order(Dish.all[rng.below(Dish.all.size)])
+    1 => :press(rng.below(16))
+    2 => :pace(Pace.all[rng.below(Pace.all.size)])
+    else => :limit(3 + rng.below(14))
+  }
+}
+
+fn random_tune(edit rng: random.Rng) -> Tune {
+  Tune {
+    rhythm: menu.surprise(u32(rng.below(1000))),
+    pace: Pace.all[rng.below(Pace.all.size)],
+    limit: 3 + rng.below(14),
+  }
+}
+
+// Makes the change both in the tab and in `tune`.
+fn make(change: Change, tab: BrowserTab, edit tune: Tune) {
+  match change {
+    :order(dish) => {
+      tab.click(dish.label)
+      tune.rhythm = dish.rhythm()
+    }
+    :press(place) => {
+      tab.click(css(".tables button:nth-child({place + 1})"))
+      tune.rhythm.press(place, :wine)
+    }
+    :pace(pace) => {
+      tab.click("{pace.seconds} s")
+      tune.pace = pace
+    }
+    :limit(limit) => {
+      // A slider can't be moved to where it already is.
+      if tab.value(css("[type=range]")) == "{limit}" { return }
+      tab.type(css("[type=range]"), "{limit}")
+      tune.limit = limit
+    }
+  }
+}
+
+fn shown(tab: BrowserTab) -> Tune? {
+  tab.click("Copy a link")
+  link = try tab.copied()
+  ticket.parse(try link.cut('=').1)
+}
+
+fn saved(tab: BrowserTab) -> Tune? { ticket.parse(tab.stored(:local, "tune") else return house) }
+
+test "in whichever tab it's made, a change alters only its own part of the saved tune" {
+  set_time_limit(120s)
+  tabs = [open_tab("/"), open_tab("/"), open_tab("/")]
+  var mine = house, rng = random.new(each(0..6))
+  for _ in 0..25 {
+    tab = tabs[rng.below(tabs.size)]
+
+    // A tab that's frozen doesn't hear of what's saved meanwhile.
+    if rng.below(4) == 0 {
+      mine = random_tune(edit rng)
+      tab.store(:local, "tune", ticket.write(mine), is_heard: false)
+    }
+
+    before = copy mine
+    make(random_change(edit rng), tab, edit mine)
+    expect saved(tab) == mine
+    if mine != before { expect tabs.all(other => shown(other) == mine) }
+
+    if mine.rhythm != before.rhythm {
+      tab.click("Undo")
+      expect saved(tab) == Tune { ..mine, rhythm: before.rhythm }
+      tab.click("Redo")
+      expect saved(tab) == mine
+    }
+  }
+}
