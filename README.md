@@ -23,8 +23,8 @@ It's written in Stet, whose pages are experimental. It has only been tried in Ch
 - **Copy a link** for a friend, or **download a loop**: one doubling of all five layers, as a WAV
   file that speeds up forever on repeat. It's mono, without the room's echo or limiter.
 
-The tune that you last changed, in any tab, is saved in your browser. A friend's link only replaces
-it once you change something.
+Your tune is saved in your browser, and is the same in every tab. A friend's link only replaces it
+once you change something.
 
 ## The rules
 

@@ -2,7 +2,8 @@ import test_tabs { BrowserTab, css, open_blank_tab, open_tab }
 
 with test_tabs
 
-const march_link = "/?tune=p3--f1--s2--f1--p3--f1--s2--f1--.frantic.4"
+const march = "p3--f1--s2--f1--p3--f1--s2--f1--.frantic.4"
+const march_link = "/?tune={march}"
 
 fn choices(tab: BrowserTab) -> List<Text> {
   tab.texts(css(".dishes [aria-pressed=true], .paces [aria-pressed=true], .motor b"))
@@ -35,6 +36,25 @@ test "a tab that was left open doesn't erase what was made in another" {
   other.close()
   one.click("32 s")
   expect choices(open_tab("/")) == ["Waiter's march", "32 s", "4 hits a second"]
+}
+
+test "Undo takes back another tab's change before this tab's own" {
+  (one, other) = (open_tab("/"), open_tab("/"))
+  one.click("Havana")
+  other.click("The toast")
+  one.click("Undo")
+  expect choices(other)[0] == "Havana"
+  one.click("Redo")
+  expect choices(other)[0] == "The toast"
+}
+
+test "Undo and Redo don't lose a save that the tab never heard of" {
+  tab = open_tab("/")
+  for step in ["Havana", "The toast", "Undo"] { tab.click(step) }
+  tab.store(:local, "tune", march, is_heard: false)
+  if each(true, false) { tab.click("Undo") }
+  tab.click("Redo")
+  expect tab.stored(:local, "tune") == march
 }
 
 test "Undo leaves the pace and the limit alone" {

@@ -1,23 +1,29 @@
 // The tune that's on the tables, and the changes that can be made to it.
 import router
+import storage
 import extra/undo
 import widgets/toasts
 import ../rules/layers { Pace }
 import ../rules/menu { Dish }
-import ../rules/rhythm { Rhythm }
+import ../rules/rhythm { Piece, Place, Rhythm }
 import ../rules/score { Tune }
 import ../rules/thinning { HitLimit }
 import ../rules/ticket
 
 const storage_key = "tune"
 
-pub var tune = saved_tune() else Tune { rhythm: Dish.house.rhythm() }
+// What the browser had saved when this tab last looked.
+var last_saved = saved_tune() else Tune { rhythm: Dish.house.rhythm() }
+
+pub var tune = @last_saved
 
 var history = undo.History<Rhythm>.new()
 var has_warned_of_storage = false
 
 pub live can_undo = @history.can_undo()
 pub live can_redo = @history.can_redo()
+
+live other_tabs = storage.watch(storage_key, on.outside_change: catch_up())
 
 fn saved_tune() -> Tune? { ticket.parse(try Storage.get(:local, storage_key)) }
 
@@ -29,43 +35,60 @@ task open_link {
     return
   }
 
-  if linked.rhythm != @tune.rhythm { @history.record(@tune.rhythm) }
-  @tune = linked
+  show(linked)
+}
+
+// Undo can bring back the rhythm that this replaces.
+fn show(next: Tune) {
+  if next.rhythm != @tune.rhythm { @history.record(@tune.rhythm) }
+  @tune = next
+}
+
+// Takes in what another tab has saved. A frozen tab isn't told of that, so each change begins here.
+fn catch_up() {
+  newest = saved_tune() else return
+  if newest == @last_saved { return }
+  @last_saved = newest
+  show(newest)
 }
 
 fn save() {
   // Otherwise a reload would bring the link's tune back.
   if router.query("tune") is not none { router.replace("./") }
 
-  if Storage.set(:local, storage_key, ticket.write(@tune)) or @has_warned_of_storage { return }
-  @has_warned_of_storage = true
-  toasts.show("This browser won't save your rhythm. Copy a link to keep it.", kind: :warning)
+  if Storage.set(:local, storage_key, ticket.write(@tune)) {
+    @last_saved = @tune
+  } else if not @has_warned_of_storage {
+    @has_warned_of_storage = true
+    toasts.show("This browser won't save your rhythm. Copy a link to keep it.", kind: :warning)
+  }
 }
 
-pub fn serve(served: Rhythm) {
-  if served == @tune.rhythm { return }
-  @history.record(@tune.rhythm)
-  @tune.rhythm = served
+fn change(make_change: fn(edit Tune)) {
+  catch_up()
+  var changed = copy @tune
+  make_change(edit changed)
+  if changed == @tune { return }
+  show(changed)
   save()
 }
 
+pub fn press(place: Place, in_hand: Piece?) { change(it => it.rhythm.press(place, in_hand)) }
+
+pub fn serve(served: Rhythm) { change(it => it.rhythm = served) }
+
 pub fn serve_surprise() { serve(menu.surprise(u32(Random.below(1_000_000)))) }
 
+pub fn set_pace(pace: Pace) { change(it => it.pace = pace) }
+
+pub fn set_limit(limit: HitLimit) { change(it => it.limit = limit) }
+
 pub fn step_back() {
+  catch_up()
   if @history.undo(edit @tune.rhythm) { save() }
 }
 
 pub fn step_forward() {
+  catch_up()
   if @history.redo(edit @tune.rhythm) { save() }
-}
-
-pub fn set_pace(pace: Pace) {
-  if pace == @tune.pace { return }
-  @tune.pace = pace
-  save()
-}
-
-pub fn set_limit(limit: HitLimit) {
-  @tune.limit = limit
-  save()
 }

@@ -12,8 +12,6 @@ pub fn pick_up(choice: Piece?) {
 }
 
 pub fn press(place: Place) {
-  var pressed = copy editor.tune.rhythm
-  pressed.press(place, @holding)
-  editor.serve(pressed)
-  if pressed.tables[place] is some(setting) { player.preview(setting) }
+  editor.press(place, @holding)
+  if editor.tune.rhythm.tables[place] is some(setting) { player.preview(setting) }
 }
