@@ -97,6 +97,25 @@ test "choosing what a link already has doesn't save it over your own rhythm" {
   expect choices(tab) == ["Havana", "16 s", "7 hits a second"]
 }
 
+test "slowing a friend's tune down doesn't cost you your own" {
+  tab = open_tab("/")
+  tab.click("Havana")
+  tab.visit(march_link)
+  tab.click("32 s")
+  tab.visit("/")
+  expect choices(tab) == ["Havana", "16 s", "7 hits a second"]
+}
+
+test "Undo goes back from a friend's tune to your own, with your pace and limit" {
+  tab = open_tab("/")
+  tab.click("Havana")
+  tab.visit(march_link)
+  tab.click("Undo")
+  expect choices(tab) == ["Havana", "16 s", "7 hits a second"]
+  tab.reload()
+  expect choices(tab) == ["Havana", "16 s", "7 hits a second"]
+}
+
 test "a change to a link's tune outlasts a reload" {
   tab = open_tab(march_link)
   tab.click("32 s")
