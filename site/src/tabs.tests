@@ -91,3 +91,30 @@ test "in whichever tab it's made, a change alters only its own part of the saved
     }
   }
 }
+
+test "a friend's tune and your own leave each other alone, until you change its tables" {
+  set_time_limit(120s)
+  var rng = random.new(each(0..6))
+  var mine = random_tune(edit rng), theirs = random_tune(edit rng)
+  home = open_tab("/")
+  home.store(:local, "tune", ticket.write(mine))
+  guest = open_tab("/?tune={ticket.write(theirs)}")
+  for _ in 0..12 {
+    change = random_change(edit rng)
+    if change is :order(_) | :press(_) or rng.below(4) == 0 {
+      make(change, home, edit mine)
+    } else {
+      make(change, guest, edit theirs)
+    }
+
+    if rng.below(4) == 0 { guest.reload() }
+    expect saved(home) == mine
+    expect shown(home) == mine and shown(guest) == theirs
+  }
+
+  make(:press(rng.below(16)), guest, edit theirs)
+  expect saved(home) == theirs and shown(home) == theirs
+  guest.click("Undo")
+  guest.click("Undo")
+  expect saved(home)?.rhythm == mine.rhythm
+}
