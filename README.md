@@ -24,7 +24,8 @@ It's written in Stet, whose pages are experimental. It has only been tried in Ch
   file that speeds up forever on repeat. It's mono, without the room's echo or limiter.
 
 Your tune is saved in your browser, and is the same in every tab. A friend's link only replaces it
-once you change something.
+once you change that link's tables, and the page says so. Until then, Undo goes back to your own
+tune, with your own pace and limit.
 
 ## The rules
 

@@ -123,6 +123,33 @@ test "a change to a link's tune outlasts a reload" {
   expect choices(tab) == ["Waiter's march", "32 s", "4 hits a second"]
 }
 
+test "changing a friend's tables saves their tune, and says so if that replaces yours" {
+  tab = open_tab("/")
+  has_own = each(true, false)
+  if has_own { tab.click("Havana") }
+  tab.visit(march_link)
+  tab.click("The toast")
+  expect (tab.count(css(".toast"), showing: "replaces your saved rhythm") == 1) == has_own
+  expect tab.address() == "/"
+  tab.reload()
+  expect choices(tab) == ["The toast", "8 s", "4 hits a second"]
+}
+
+test "Redo brings a friend's rhythm back" {
+  tab = open_tab(march_link)
+  for step in ["Undo", "Redo"] { tab.click(step) }
+  expect choices(tab)[0] == "Waiter's march"
+}
+
+test "a link to your own tune is your own" {
+  tab = open_tab("/")
+  order_the_march(tab)
+  tab.visit(march_link)
+  tab.click("32 s")
+  tab.visit("/")
+  expect choices(tab) == ["Waiter's march", "32 s", "4 hits a second"]
+}
+
 test "a damaged link or save gives the house special" {
   tab = open_blank_tab()
   tab.store(:local, "tune", "soup")

@@ -4,14 +4,13 @@ import icons { Icon }
 import router
 import widgets/toasts
 import ../rules/recording
-import ../rules/ticket
 import ../state/editor
 import ./about { About }
 
 action copy_link() {
   skip if running
 
-  query: Href = "?tune={ticket.write(editor.tune)}"
+  query = editor.link_query()
   (page_address, _) = window.location.href.cut('#').0.cut('?')
   if await Clipboard.write("{page_address}{query}") {
     toasts.show("Link copied. It opens with the trick hidden.", kind: :success)
