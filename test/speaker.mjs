@@ -21,6 +21,8 @@ const rush = "p3f1w2f1s3f1t2f1p3f1w2t1s3w1t2f1.frantic.7"
 
 const onePlate = `p3${"--".repeat(15)}.brisk.7`
 
+const longestLoop = `${"p3".repeat(16)}.leisurely.16`
+
 check("live sound comes out, and a start wakes it after a phone call", rush, async () => {
   const tap = eavesdrop()
   await click("Start the room")
@@ -100,4 +102,17 @@ check("the room turns with what the ear hears, and not with the clock", onePlate
   }
 
   await record(3, { 2: look })
+})
+
+// A frozen page queues no notes. This compares two times, so that any machine gives the same answer.
+check("the page stays awake to feed the speaker while it makes a loop", longestLoop, async () => {
+  await waitFor("the page", () => document.querySelector(".takeaway"))
+  const wakings = [performance.now()]
+  setInterval(() => wakings.push(performance.now()), 10)
+  await downloadLoop()
+  wakings.push(performance.now())
+
+  const whole = wakings.at(-1) - wakings[0]
+  const frozen = Math.max(...wakings.slice(1).map((time, index) => time - wakings[index]))
+  expect(frozen < whole / 2, `it froze for ${frozen.toFixed(0)} of ${whole.toFixed(0)} ms`)
 })

@@ -62,13 +62,17 @@ function bypassEffects() {
   }
 }
 
-// The downloaded loop, twice over, and beginning when the speaker's first note would.
-async function loopOnRepeat() {
+async function downloadLoop() {
   let file
   const createObjectURL = URL.createObjectURL
   URL.createObjectURL = blob => createObjectURL(file = blob)
   await click("Download a loop")
-  await waitFor("the download", () => file)
+  return waitFor("the download", () => file)
+}
+
+// The downloaded loop, twice over, and beginning when the speaker's first note would.
+async function loopOnRepeat() {
+  const file = await downloadLoop()
   const decoder = new OfflineAudioContext(1, 1, sampleRate)
   const loop = (await decoder.decodeAudioData(await file.arrayBuffer())).getChannelData(0)
 
