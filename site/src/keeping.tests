@@ -1,4 +1,4 @@
-import test_tabs { BrowserTab, css, open_blank_tab, open_tab }
+import test_tabs { BrowserTab, css, open_blank_tab, open_tab, wait }
 
 with test_tabs
 
@@ -170,6 +170,7 @@ test "the downloaded loop is one doubling long" {
   tab = open_tab("/")
   order_the_march(tab)
   tab.click("Download a loop")
+  wait(100ms)
   files = tab.downloads()
   expect files.map(file => file.name) == ["ever-faster.wav"]
   expect files[0].body.size == 44 + 8 * 44_100 * 2

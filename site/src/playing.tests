@@ -228,6 +228,7 @@ test "the downloaded loop has what the page plays, even while one layer is being
 
   tab.click("Reveal the trick")
   tab.click("Download a loop")
+  wait(100ms)
   bytes = tab.downloads()[0].body
   var samples = List<F64>()
   for at in 44..bytes.size by 2 {

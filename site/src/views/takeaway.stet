@@ -2,6 +2,7 @@
 import browser
 import icons { Icon }
 import router
+import worker
 import widgets/toasts
 import ../rules/recording
 import ../state/editor
@@ -20,8 +21,16 @@ action copy_link() {
   }
 }
 
-fn download_loop() {
-  bytes = recording.wav(recording.loop_of(editor.tune))
+// Mixing a loop can take longer than the speaker's queue lasts, so a worker does it.
+action download_loop() {
+  skip if running
+
+  tune = editor.tune
+  bytes = await worker.run(() => recording.wav(recording.loop_of(tune))) else {
+    toasts.show("The loop couldn't be made. Check your connection, and try again.", kind: :error)
+    return
+  }
+
   Files.download(File([bytes], "ever-faster.wav", type: "audio/wav"))
   toasts.show("Play it on repeat, and it never stops speeding up.", kind: :success)
 }
@@ -34,6 +43,7 @@ pub view Takeaway() {
     <button
       class="ghost small"
       disabled={editor.tune.rhythm.piece_count() == 0}
+      aria-busy={download_loop.running}
       on.click={download_loop()}
     >
       <Icon name={icons.download}/>"Download a loop"
