@@ -92,16 +92,23 @@ for (const piece of "pstwf") {
 
 check("the room turns with what the ear hears, and not with the clock", onePlate, async () => {
   async function look() {
-    for (let frame = 0; frame < 5; frame++) await new Promise(requestAnimationFrame)
-    const turntable = document.querySelector("[data-layer=amber] .turntable")
-
-    // Amber starts at table 32, each is 22.5 degrees, and it gets twice as far every 16 seconds.
-    const tables = -turntable.transform.baseVal[0].angle / 22.5
-    const shown = firstNote + 16 * Math.log2(1 + tables / 32)
+    const shown = firstNote + await secondsTurned()
     expect(Math.abs(shown - (2 - latency)) < 0.03, `it shows the room at ${shown} s`)
   }
 
   await record(3, { 2: look })
+})
+
+check("the room stops with the sound during a phone call", onePlate, async () => {
+  const tap = eavesdrop()
+  await click("Start the room")
+  await waitFor("a second of sound", () => tap.context.currentTime > 1)
+  await tap.context.suspend()
+  await sleep(1000)
+  const duringCall = await secondsTurned()
+  await click("Pause")
+  const overshoot = duringCall - await secondsTurned()
+  expect(overshoot <= 0, `it turned back by ${overshoot.toFixed(2)} s`)
 })
 
 // A frozen page queues no notes. This compares two times, so that any machine gives the same answer.

@@ -23,6 +23,16 @@ async function click(label) {
   await sleep(0)
 }
 
+// How far the picture has got, in Amber's first turn at the 16-second pace.
+async function secondsTurned() {
+  for (let frame = 0; frame < 5; frame++) await new Promise(requestAnimationFrame)
+  const turntable = document.querySelector("[data-layer=amber] .turntable")
+
+  // Amber starts at table 32, each is 22.5 degrees, and it gets twice as far every 16 seconds.
+  const tables = -turntable.transform.baseVal[0].angle / 22.5
+  return 16 * Math.log2(1 + tables / 32)
+}
+
 const peak = samples => samples.reduce((most, sample) => Math.max(most, Math.abs(sample)), 0)
 
 // Leaves the page the browser's live audio, and listens in just before the loudspeaker.
