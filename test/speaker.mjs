@@ -99,6 +99,18 @@ check("the room turns with what the ear hears, and not with the clock", onePlate
   await record(3, { 2: look })
 })
 
+check("however stale the stamp, the room is never ahead of the sound", onePlate, async () => {
+  async function look() {
+    for (stampAge = 0.1; stampAge < 2; stampAge += 0.07) {
+      const shown = firstNote + await secondsTurned()
+      const heard = Math.min(2 - latency - 0.1 + stampAge, 2)
+      expect(Math.abs(shown - heard) < 0.03, `it shows ${shown.toFixed(2)} s at ${heard} s`)
+    }
+  }
+
+  await record(3, { 2: look })
+})
+
 check("the room stops with the sound during a phone call", onePlate, async () => {
   const tap = eavesdrop()
   await click("Start the room")

@@ -9,6 +9,9 @@ const firstNote = 0.06
 // How far behind the clock the ear is, as with wireless headphones.
 const latency = 0.3
 
+// How long ago the browser last stamped what was reaching the ear. It grows while sound is held up.
+let stampAge = 0.1
+
 const sampleAt = seconds => Math.round(seconds * sampleRate)
 const between = (samples, from, until) => samples.subarray(sampleAt(from), sampleAt(until))
 const dot = (one, other) => one.reduce((sum, sample, index) => sum + sample * other[index], 0)
@@ -30,7 +33,7 @@ async function record(seconds, steps = {}) {
     getOutputTimestamp() {
       return {
         contextTime: this.currentTime - latency - 0.1,
-        get performanceTime() { return performance.now() - 100 },
+        get performanceTime() { return performance.now() - 1000 * stampAge },
       }
     }
   }
