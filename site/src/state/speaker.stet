@@ -53,8 +53,8 @@ pub WebSpeaker is Speaker {
     since_stamp = (window.performance.now() - (stamp.performance_time else 0.0)) / 1000.0
     heard = (stamp.context_time else 0.0) + since_stamp
 
-    // The stamp means nothing until sound is flowing.
-    if heard.is_near(now, 0.5) { heard } else { now }
+    // The stamp means nothing unless sound is flowing, and nothing is heard before it's played.
+    if now - 0.5 <= heard <= now { heard } else { now }
   }
 
   fn play(self, cue: Cue) {
