@@ -123,6 +123,14 @@ check("the room stops with the sound during a phone call", onePlate, async () =>
   expect(overshoot <= 0, `it turned back by ${overshoot.toFixed(2)} s`)
 })
 
+check("a stall just after the first note doesn't make the next ones late", rush, async () => {
+  const clock = holdClock(() => clock.time = 0.3)
+  await click("Start the room")
+  await waitFor("notes", () => clock.notes.length > 10)
+  const late = clock.notes.slice(1).filter(time => time < 0.3)
+  expect(late.length === 0, `${late.length} notes were late`)
+})
+
 // A frozen page queues no notes. This compares two times, so that any machine gives the same answer.
 check("the page stays awake to feed the speaker while it makes a loop", longestLoop, async () => {
   await waitFor("the page", () => document.querySelector(".takeaway"))

@@ -96,3 +96,20 @@ async function expectTheLoop(heard) {
   const error = peak(found.map((sample, index) => gain * sample - expected[index]))
   expect(error < 0.001, `a sample is out by ${error}`)
 }
+
+// Gives the page an audio clock that only moves when the check moves it. `notes` has the start
+// time of each note that's handed over, and `afterNote` is called once it has been.
+function holdClock(afterNote) {
+  const clock = { time: 0, notes: [] }
+  window.AudioContext = class extends AudioContext {
+    get currentTime() { return clock.time }
+  }
+  window.AudioBufferSourceNode = class extends AudioBufferSourceNode {
+    start(time) {
+      super.start(time)
+      clock.notes.push(time)
+      afterNote()
+    }
+  }
+  return clock
+}
