@@ -131,6 +131,31 @@ check("a stall just after the first note doesn't make the next ones late", rush,
   expect(late.length === 0, `${late.length} notes were late`)
 })
 
+check("wherever a stall falls, just the notes that it overtakes are dropped", rush, async () => {
+  let stall = {}
+  const clock = holdClock(() => {
+    if (clock.notes.length === stall.after) clock.time = stall.until
+  })
+
+  async function firstSecond() {
+    await click("Start the room")
+    clock.time = 0
+    await click("Pause")
+    return clock.notes.splice(0).filter(time => time < 1)
+  }
+
+  const all = await firstSecond()
+  expect(all.length > 10, `there are only ${all.length} notes`)
+  for (let after = 1; after < all.length; after++) {
+    for (const until of [0.03, 0.1, 0.4, 0.9]) {
+      stall = { after, until }
+      const expected = all.filter((time, index) => index < after || time >= until)
+      const played = await firstSecond()
+      expect(`${played}` === `${expected}`, `it's wrong for a stall from note ${after} to ${until} s`)
+    }
+  }
+})
+
 // A frozen page queues no notes. This compares two times, so that any machine gives the same answer.
 check("the page stays awake to feed the speaker while it makes a loop", longestLoop, async () => {
   await waitFor("the page", () => document.querySelector(".takeaway"))
