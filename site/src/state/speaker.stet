@@ -14,6 +14,7 @@ pub port Speaker {
   // The time of the sound that's reaching the ear, which is a little behind `now`.
   heard_time() -> F64
 
+  // Drops a cue whose time has passed, since playing it late would shift it.
   play(cue: Cue)
 
   // Takes back the cues that were to start at `time` or later.
@@ -60,6 +61,7 @@ pub WebSpeaker is Speaker {
   fn play(self, cue: Cue) {
     rig = speaker.built_rig else return
     now = rig.context.current_time
+    if cue.time < now { return }
     speaker.upcoming.retain(voice => voice.time >= now)
     speaker.upcoming.push(rig.start(cue))
   }
