@@ -34,6 +34,9 @@ pub table accent_loudness(accent: Accent) -> F64 {
   :strong => 1.0
 }
 
+// The accents that thinning takes first are the ones that sound weakest.
+claim 0.0 < accent_loudness(:soft) < accent_loudness(:medium) < accent_loudness(:strong)
+
 pub fn note_for(hit: Hit, pace: Pace, mix: Mix) -> Note {
   claim result.piece == hit.setting.piece
 

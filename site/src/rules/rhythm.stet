@@ -38,6 +38,12 @@ pub fn Rhythm.press(edit self, place: Place, in_hand: Piece?) {
   claim every other in 0..table_count { other == place or @tables[other] == old @tables[other] }
   claim if @tables[place] is some(setting) { in_hand == setting.piece }
 
+  // A press only leaves a table bare if the hand is empty, or that piece was already at its
+  // softest.
+  claim (@tables[place] is none)
+    == (in_hand is none
+      or (old @tables[place]) is some(was) and in_hand == was.piece and was.accent == :soft)
+
   @tables[place] = after_press(@tables[place], in_hand)
 }
 

@@ -44,11 +44,15 @@ pub proof fn a_doubling_changes_nothing(
 }
 
 // Whatever the limit, a hit comes exactly as its own table passes the spoon, and is that table's
-// piece.
+// piece. It has its layer's mileage, which sets its volume.
 pub proof fn no_hit_is_shifted(tune: Tune, layer: Layer, tick: Size) {
   spec at_spoon = layer.position(tune.pace, tick) % (table_count * notches_per_table)
   claim if tune.hit_at(layer, tick) is some(hit) {
     at_spoon == hit.place * notches_per_table and tune.rhythm.tables[hit.place] == hit.setting
+  }
+
+  claim if tune.hit_at(layer, tick) is some(hit) {
+    hit.mileage * notches_per_table == layer.position(tune.pace, tick)
   }
 }
 
@@ -127,6 +131,22 @@ pub proof fn what_is_kept_is_struck(
   require mileage / table_count == turn_at(tune.pace, layer, tick)
 
   claim (tune.hit_at(layer, tick) is not none) == tune.keeps(place, mileage)
+}
+
+// Whatever turn a layer is making, each table passes the spoon at a tick of the same doubling. So
+// there's no turn that the next proof leaves out.
+pub proof fn every_turn_is_whole(
+  pace: Pace,
+  layer: Layer,
+  tick: Size,
+  place: Place,
+  passing: Size,
+) {
+  spec goal = turn_at(pace, layer, tick) * notches_per_turn + place * notches_per_table
+  spec speed = layers.notches_per_tick(layer.ring_at(pace, tick))
+  spec due = tick + (goal - layer.position(pace, tick)) / speed
+  claim due >= 0 and due / pace.ticks() == tick / pace.ticks()
+  claim if passing == due { layer.position(pace, passing) == goal }
 }
 
 // Over a turn, a layer strikes as many pieces as the limit allows, and never falls silent. `ticks`
