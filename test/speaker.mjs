@@ -20,7 +20,7 @@ function check(title, tune, body) {
 const rush = "p3f1w2f1s3f1t2f1p3f1w2t1s3w1t2f1.frantic.7"
 
 const onePlate = `p3${"--".repeat(15)}.brisk.7`
-
+const oneSaucer = `s3${"--".repeat(15)}.leisurely.7`
 const longestLoop = `${"p3".repeat(16)}.leisurely.16`
 
 check("live sound comes out, and a start wakes it after a phone call", rush, async () => {
@@ -66,6 +66,16 @@ check("with its effects, both ears hear the loop, in time", rush, async () => {
       expect(alike > 0.9, `the likeness is only ${alike} at ${from} s`)
     }
   }
+})
+
+check("the room echoes once a saucer has died away, in each ear differently", oneSaucer, async () => {
+  const ears = await record(1)
+  const echoes = ears.map(ear => between(ear, 0.5, 0.7))
+  for (const [index, ear] of ears.entries()) {
+    const share = level(echoes[index]) / level(between(ear, 0, 0.2))
+    expect(0.01 < share && share < 0.1, `the echo is ${share} of the hit`)
+  }
+  expect(likeness(...echoes) < 0.9, `the likeness of the two is ${likeness(...echoes)}`)
 })
 
 check("a pause takes back the notes that were queued", rush, async () => {
