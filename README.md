@@ -10,6 +10,21 @@ It's written in Stet, whose pages are experimental. It has only been tried in Ch
     stet prove --thorough
     stet test --thorough --scripts    # some of the tests need Chromium
 
+## Questions for the owner
+
+The spec doesn't settle these.
+
+1. **Should Undo outlast a reload?** One tune is saved. If you replace it, with a ready-made rhythm
+   or a change to a friend's, and then leave, it's gone unless you copied its link. The page could
+   save Undo's steps, or keep a shelf of tunes.
+2. **Should a new doubling time keep the place in the bar?** It keeps the tempo, and the tables
+   jump. Keeping the place would make the tempo jump instead.
+3. **Should the limit hold in every second?** It's an average over a turn, so pieces that stand
+   together can give six hits in one second at a limit of three. A strict limit would thin more.
+4. **Should the reveal show a lone layer as it's heard?** It shows the layer as it is among the
+   five. So one that has just entered can be heard, but reads "0% loud" and is still out of sight
+   under the windows.
+
 ## Using it
 
 - **Start the room**, or press P.
@@ -61,22 +76,25 @@ These are **only tested**:
 - That the page gives those notes to the speaker through pauses, edits, the reveal and a hidden tab
   that wakes once a second. After a stall, hits that can't start on time are dropped and not played
   late. These tests listen through a fake speaker.
-- That the downloaded loop has what the page plays, sample by sample.
+- That the downloaded loop has what the page plays, sample by sample, and that making it doesn't
+  freeze the page.
 - The real speaker. `test/speaker.mjs` records the built page in Chromium, and compares that with
   the loop: sample by sample with the effects taken out, and more loosely with them in. It also
-  checks pauses, stereo, clipping, and that the room turns with what the ear hears. The script moves
-  the audio clock itself. On the live clock, it only checks that sound starts, stops and resumes.
+  checks pauses, stalls, stereo, clipping, the echo, and that the room turns with what the ear
+  hears. The script moves the audio clock itself. On the live clock, it only checks that sound
+  starts, stops and resumes, and that the room stops when the sound is interrupted.
 - The drawings and figures, including that the covers, chimes and chart show what's played.
-- The synthesized sounds, links and saving.
+- The synthesized sounds.
+- Links and saving, including random changes in several tabs and on a friend's link.
 
-**Nothing checks** whether the illusion fools your ear, that the echo is there, or the fallback for
-a browser that won't copy a link.
+**Nothing checks** whether the illusion fools your ear.
 
 ## The code
 
 In `site/src`, `rules/` has plain functions, `state/` has the vars and the speaker, and `views/`
-has the markup. The page tests are beside `app.stet`. The speaker's test is in JavaScript, since a
-page test can't hear Web Audio. To run it alone: `stet build && SITE=site/tmp/site test/speaker.mjs`.
+has the markup. The page tests are beside `app.stet`. The scripts in `test/` are in JavaScript,
+since a page test can't hear Web Audio or refuse the clipboard. To run one alone:
+`stet build && SITE=site/tmp/site test/speaker.mjs`.
 
 It uses Stet's look, icons, dialog, toasts, shortcuts and extra/undo. It leaves out
 extra/data_table, since the five layers are a row of buttons with nothing to sort or filter, and
