@@ -8,7 +8,7 @@ with test_tabs, Speaker, Ear = FakeSpeaker()
 
 fn table_button(number: Int) -> Text { css(".tables button:nth-child({number})") }
 
-fn laid_tables(tab: BrowserTab) -> List<Text> {
+pub fn laid_tables(tab: BrowserTab) -> List<Text> {
   names = List.filled_by(16, index => tab.name_of(table_button(index + 1)))
   names.filter(name => not name.ends_with("bare"))
 }

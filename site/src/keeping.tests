@@ -2,10 +2,10 @@ import test_tabs { BrowserTab, css, open_blank_tab, open_tab, wait }
 
 with test_tabs
 
-const march = "p3--f1--s2--f1--p3--f1--s2--f1--.frantic.4"
-const march_link = "/?tune={march}"
+pub const march = "p3--f1--s2--f1--p3--f1--s2--f1--.frantic.4"
+pub const march_link = "/?tune={march}"
 
-fn choices(tab: BrowserTab) -> List<Text> {
+pub fn choices(tab: BrowserTab) -> List<Text> {
   tab.texts(css(".dishes [aria-pressed=true], .paces [aria-pressed=true], .motor b"))
 }
 

@@ -1,0 +1,85 @@
+// Undo's and Redo's steps, across reloads, tabs and links.
+import test_tabs { BrowserTab, css, open_blank_tab, open_tab }
+import ./editing { laid_tables }
+import ./keeping { choices, march, march_link }
+import ./listening { Ear, FakeSpeaker }
+import ./state/speaker { Speaker }
+
+with test_tabs, Speaker, Ear = FakeSpeaker()
+
+fn open_and_click(labels: [Str]) -> BrowserTab {
+  tab = open_tab("/")
+  for label in labels { tab.click(label) }
+  tab
+}
+
+// Presses Undo or Redo until it's disabled, and lists the ready-made rhythms that it gives.
+fn walk(tab: BrowserTab, button: Str) -> List<Text> {
+  var dishes = List<Text>()
+  while tab.is_enabled(button) {
+    tab.click(button)
+    dishes.push(choices(tab)[0])
+  }
+
+  dishes
+}
+
+test "a rhythm that was replaced can be brought back after the tab is closed" {
+  open_and_click(["Clear all", "Table 1: bare", "Table 4: bare", "Havana"]).close()
+  tab = open_tab("/")
+  expect choices(tab)[0] == "Havana" and tab.is_enabled("Undo")
+  tab.click("Undo")
+  expect laid_tables(tab) == ["Table 1: strong wine glass", "Table 4: strong wine glass"]
+  tab.reload()
+  expect walk(tab, "Redo") == ["Havana"]
+  for _ in 0..4 { tab.click("Undo") }
+  expect choices(tab)[0] == "House special" and tab.is_disabled("Undo")
+}
+
+test "a tab that was left open doesn't erase newer steps" {
+  other = open_tab("/")
+  open_and_click(["Havana", "The toast"]).close()
+  other.click("32 s")
+  other.close()
+  tab = open_tab("/")
+  expect choices(tab) == ["The toast", "32 s", "7 hits a second"]
+  expect walk(tab, "Undo") == ["Havana", "House special"]
+  expect choices(tab)[1] == "32 s"
+}
+
+test "listening to a friend's link leaves the steps alone" {
+  tab = open_and_click(["Havana", "The toast", "Undo"])
+  tab.visit(march_link)
+  tab.click("32 s")
+  expect tab.is_disabled("Redo")
+  tab.press("ctrl+shift+z")
+  tab.visit("/")
+  expect choices(tab) == ["Havana", "16 s", "7 hits a second"]
+  expect walk(tab, "Redo") == ["The toast"]
+}
+
+test "a rhythm that a friend's replaced can be brought back after a reload" {
+  tab = open_and_click(["Havana"])
+  tab.visit(march_link)
+  tab.click("Dinner rush")
+  expect tab.is_visible("This replaces your saved rhythm. Undo twice to go back to yours.")
+  tab.reload()
+  expect walk(tab, "Undo") == ["Waiter's march", "Havana", "House special"]
+}
+
+test "damaged steps don't cost the tune" {
+  tab = open_and_click(["Havana", "The toast"])
+  tab.store(:local, "steps", each("", "soup", "0", "0.p3--"))
+  tab.reload()
+  expect choices(tab)[0] == "The toast"
+  tab.click("Dinner rush")
+  expect walk(tab, "Undo") == ["The toast"]
+}
+
+test "a tune that was saved without steps opens as it was" {
+  tab = open_blank_tab()
+  tab.store(:local, "tune", march)
+  tab.visit("/")
+  expect choices(tab) == ["Waiter's march", "8 s", "4 hits a second"]
+  expect tab.is_disabled("Undo") and tab.is_disabled("Redo") and tab.count(css(".toast")) == 0
+}
