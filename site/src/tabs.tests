@@ -4,7 +4,7 @@ import test_tabs { BrowserTab, css, open_tab }
 import ./listening { Ear, FakeSpeaker }
 import ./rules/layers { Pace }
 import ./rules/menu { Dish }
-import ./rules/rhythm { Place }
+import ./rules/rhythm { Place, Rhythm }
 import ./rules/score { Tune }
 import ./rules/thinning { HitLimit }
 import ./rules/ticket
@@ -117,4 +117,80 @@ test "a friend's tune and your own leave each other alone, until you change its 
   guest.click("Undo")
   guest.click("Undo")
   expect saved(home)?.rhythm == mine.rhythm
+}
+
+// In each list, the nearest step is the last.
+data Record { tune: Tune = house, undos: List<Rhythm> = [], redos: List<Rhythm> = [] }
+
+fn Record.change_to(edit self, next: Tune) {
+  if next.rhythm != @tune.rhythm {
+    @undos.push(@tune.rhythm)
+    @redos.clear()
+  }
+
+  @tune = next
+}
+
+fn Record.undo_in(edit self, tab: BrowserTab) {
+  expect tab.is_disabled("Undo") == @undos.is_empty()
+  earlier = @undos.pop() else return
+  tab.click("Undo")
+  @redos.push(replace(edit @tune.rhythm, earlier))
+  expect saved(tab) == @tune
+}
+
+fn Record.redo_in(edit self, tab: BrowserTab) {
+  expect tab.is_disabled("Redo") == @redos.is_empty()
+  later = @redos.pop() else return
+  tab.click("Redo")
+  @undos.push(replace(edit @tune.rhythm, later))
+  expect saved(tab) == @tune
+}
+
+// Opens a friend's link, and then changes its tables, presses Undo, or only listens.
+fn Record.visit_friend(edit self, tab: BrowserTab, edit rng: random.Rng) {
+  var theirs = random_tune(edit rng)
+  tab.visit("/?tune={ticket.write(theirs)}")
+  make(:limit(3 + rng.below(14)), tab, edit theirs)
+  match rng.below(3) {
+    0 => {
+      @change_to(theirs)
+      make(:press(rng.below(16)), tab, edit theirs)
+      @change_to(theirs)
+    }
+    1 => {
+      tab.click("Undo")
+      @redos.push(theirs.rhythm)
+    }
+    else => tab.visit("/")
+  }
+}
+
+test "whatever tabs are opened, reloaded or closed, they share one Undo and one Redo" {
+  set_time_limit(120s)
+  var tabs = [open_tab("/"), open_tab("/")]
+  var record = Record {}, rng = random.new(each(0..6))
+  for _ in 0..40 {
+    which = rng.below(tabs.size)
+    tab = copy tabs[which]
+    match rng.below(10) {
+      0 => tab.reload()
+      1 => {
+        tab.close()
+        tabs[which] = open_tab("/")
+      }
+      2 => record.visit_friend(tab, edit rng)
+      3 | 4 => record.undo_in(tab)
+      5 => record.redo_in(tab)
+      else => {
+        var changed = copy record.tune
+        make(random_change(edit rng), tab, edit changed)
+        record.change_to(changed)
+      }
+    }
+  }
+
+  expect tabs.all(tab => shown(tab) == record.tune)
+  for _ in 0..=record.redos.size { record.redo_in(tabs[0]) }
+  for _ in 0..=record.undos.size { record.undo_in(tabs[1]) }
 }
