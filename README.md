@@ -10,21 +10,6 @@ It's written in Stet, whose pages are experimental. It has only been tried in Ch
     stet prove --thorough
     stet test --thorough --scripts    # some of the tests need Chromium
 
-## Questions for the owner
-
-The spec doesn't settle these.
-
-1. **Should Undo outlast a reload?** One tune is saved. If you replace it, with a ready-made rhythm
-   or a change to a friend's, and then leave, it's gone unless you copied its link. The page could
-   save Undo's steps, or keep a shelf of tunes.
-2. **Should a new doubling time keep the place in the bar?** It keeps the tempo, and the tables
-   jump. Keeping the place would make the tempo jump instead.
-3. **Should the limit hold in every second?** It's an average over a turn, so pieces that stand
-   together can give six hits in one second at a limit of three. A strict limit would thin more.
-4. **Should the reveal show a lone layer as it's heard?** It shows the layer as it is among the
-   five. So one that has just entered can be heard, but reads "0% loud" and is still out of sight
-   under the windows.
-
 ## Using it
 
 - **Start the room**, or press P.
@@ -38,9 +23,15 @@ The spec doesn't settle these.
 - **Copy a link** for a friend, or **download a loop**: one doubling of all five layers, as a WAV
   file that speeds up forever on repeat. It's mono, without the room's echo or limiter.
 
-Your tune is saved in your browser, and is the same in every tab. A friend's link only replaces it
-once you change that link's tables, and the page says so. Until then, Undo goes back to your own
-tune, with your own pace and limit.
+Your tune is saved in your browser, with Undo's and Redo's steps, and they're the same in every tab.
+
+- **200 steps are kept,** counting Undo's and Redo's together. The farthest goes first, so the limit
+  never takes the nearest 100 of either. A new change to the tables ends what could be redone.
+- If the browser is short of room, the farthest steps give way to the tune, and the page says so.
+  Steps that are damaged are dropped, and the tune still opens.
+- A friend's link only replaces your tune once you change that link's tables, and the page says so.
+  Until then, Redo is off, and Undo goes back to your own tune, with your own pace and limit. Redo
+  then gives their rhythm, followed by any steps that it already had.
 
 ## The rules
 
@@ -69,6 +60,9 @@ The proofs stop at that list. They're about one tune that's left alone, so a cha
 a turn starts the rules afresh. They don't rule out a panic. The ranges of numbers, such as a
 table's place, are checked at run time wherever they aren't proved.
 
+It's also **proved**, in `steps.stet`, that Undo and Redo each move one step and lose no rhythm, and
+that a change keeps the 200 rhythms before it. Saving those steps and sharing them are only tested.
+
 These are **only tested**:
 
 - Turning ticks into seconds and back, and each note's volume, damping and place in the stereo.
@@ -85,7 +79,8 @@ These are **only tested**:
   starts, stops and resumes, and that the room stops when the sound is interrupted.
 - The drawings and figures, including that the covers, chimes and chart show what's played.
 - The synthesized sounds.
-- Links and saving, including random changes in several tabs and on a friend's link.
+- Links and saving, including random changes, Undos and reloads in several tabs and on a friend's
+  link. `test/storage.mjs` fills Chromium's real storage.
 
 **Nothing checks** whether the illusion fools your ear.
 
@@ -93,9 +88,9 @@ These are **only tested**:
 
 In `site/src`, `rules/` has plain functions, `state/` has the vars and the speaker, and `views/`
 has the markup. The page tests are beside `app.stet`. The scripts in `test/` are in JavaScript,
-since a page test can't hear Web Audio or refuse the clipboard. To run one alone:
+since a page test can't hear Web Audio, refuse the clipboard or run short of room. To run one alone:
 `stet build && SITE=site/tmp/site test/speaker.mjs`.
 
-It uses Stet's look, icons, dialog, toasts, shortcuts and extra/undo. It leaves out
-extra/data_table, since the five layers are a row of buttons with nothing to sort or filter, and
-tooltips, since every control but the Undo and Redo arrows shows its name.
+It uses Stet's look, icons, dialog, toasts and shortcuts. It leaves out extra/undo, whose steps
+can't be saved, extra/data_table, since the five layers are a row of buttons with nothing to sort or
+filter, and tooltips, since every control but the Undo and Redo arrows shows its name.

@@ -83,3 +83,51 @@ test "a tune that was saved without steps opens as it was" {
   expect choices(tab) == ["Waiter's march", "8 s", "4 hits a second"]
   expect tab.is_disabled("Undo") and tab.is_disabled("Redo") and tab.count(css(".toast")) == 0
 }
+
+test "a damaged tune can be brought back from the steps" {
+  tab = open_and_click(["Havana", "The toast"])
+  tab.store(:local, "tune", "soup")
+  tab.reload()
+  expect walk(tab, "Undo") == ["The toast", "Havana", "House special"]
+}
+
+test "a tune that's saved without its steps is one more change after them" {
+  tab = open_and_click(["Havana"])
+  tab.store(:local, "tune", march, is_heard: each(true, false))
+  if each(true, false) { tab.reload() }
+  expect walk(tab, "Undo") == ["Havana", "House special"]
+  expect walk(tab, "Redo") == ["Havana", "Waiter's march"]
+}
+
+test "a frozen tab doesn't erase newer steps, even if they end at the tune that it knew" {
+  tab = open_and_click(["Havana"])
+  elsewhere = open_tab("/", browser: "phone")
+  for dish in ["Havana", "The toast", "Havana"] { elsewhere.click(dish) }
+  for key in elsewhere.stored_keys(:local) {
+    tab.store(:local, key, elsewhere.stored(:local, key), is_heard: false)
+  }
+
+  tab.click("32 s")
+  tab.reload()
+  expect walk(tab, "Undo") == ["The toast", "Havana", "House special"]
+}
+
+test "going back from a friend's tune keeps your own steps for Redo, after theirs" {
+  tab = open_and_click(["Havana", "The toast", "Undo"])
+  for _ in 0..2 {
+    tab.visit(march_link)
+    tab.click("Undo")
+  }
+
+  tab.reload()
+  expect walk(tab, "Redo") == ["Waiter's march", "The toast"]
+}
+
+test "while the browser saves nothing, Undo still works, and what it had saved is kept" {
+  tab = open_and_click(["Havana"])
+  tab.set_storage_full(true)
+  for dish in ["The toast", "Dinner rush"] { tab.click(dish) }
+  expect walk(tab, "Undo") == ["The toast", "Havana", "House special"]
+  tab.reload()
+  expect choices(tab)[0] == "Havana" and walk(tab, "Undo") == ["House special"]
+}

@@ -1,34 +1,39 @@
 // The tune that's on the tables, and the changes that can be made to it.
 import router
 import storage
-import extra/undo
 import widgets/toasts
 import ../rules/layers { Pace }
 import ../rules/menu { Dish }
 import ../rules/rhythm { Piece, Place, Rhythm }
 import ../rules/score { Tune }
+import ../rules/steps { Steps }
 import ../rules/thinning { HitLimit }
 import ../rules/ticket
-
-const storage_key = "tune"
+import ./saving
 
 // What the browser had saved when this tab last looked.
-var last_saved = saved_tune() else Tune { rhythm: Dish.house.rhythm() }
+var last_saved = saving.read_tune() else Tune { rhythm: Dish.house.rhythm() }
+var last_saved_steps = saving.read_steps()
 
 pub var tune = @last_saved
 
 // A link's tune is borrowed until its tables are changed. It's kept in the address, and not saved.
 var is_borrowed = false
 
-var history = undo.History<Rhythm>.new()
-var has_warned_of_storage = false
+// Its current rhythm is your own, even while another is borrowed.
+var history = saved_history(Steps(@last_saved.rhythm))
 
-pub live can_undo = @is_borrowed or @history.can_undo()
-pub live can_redo = @history.can_redo()
+pub live can_undo = @is_borrowed or @history.undo_count() > 0
+pub live can_redo = not @is_borrowed and @history.redo_count() > 0
 
-live other_tabs = storage.watch(storage_key, on.outside_change: catch_up())
+live other_tabs = storage.watch("", on.outside_change: catch_up())
 
-fn saved_tune() -> Tune? { ticket.parse(try Storage.get(:local, storage_key)) }
+// A tune may have been saved without its steps, and then it counts as one more change after them.
+fn saved_history(if_unreadable: Steps) -> Steps {
+  var found = Steps.parse(@last_saved_steps) else if_unreadable
+  found.change_to(@last_saved.rhythm)
+  found
+}
 
 pub fn link_query() -> Href { "?tune={ticket.write(@tune)}" }
 
@@ -43,18 +48,15 @@ task open_link {
   @tune = linked
 }
 
-// Undo can bring back the rhythm that this replaces.
-fn show(next: Tune) {
-  if next.rhythm != @tune.rhythm { @history.record(@tune.rhythm) }
-  @tune = next
-}
-
 // Takes in what another tab has saved. A frozen tab isn't told of that, so each change begins here.
 fn catch_up() {
-  newest = saved_tune() else return
-  if newest == @last_saved { return }
+  newest = saving.read_tune() else return
+  newest_steps = saving.read_steps()
+  if newest == @last_saved and newest_steps == @last_saved_steps { return }
   @last_saved = newest
-  if not @is_borrowed { show(newest) }
+  @last_saved_steps = newest_steps
+  @history = saved_history(@history)
+  if not @is_borrowed { @tune = newest }
 }
 
 // Otherwise a reload would bring the link's tune back.
@@ -64,32 +66,24 @@ fn drop_link() {
 
 fn save() {
   drop_link()
-  if Storage.set(:local, storage_key, ticket.write(@tune)) {
-    @last_saved = @tune
-  } else if not @has_warned_of_storage {
-    @has_warned_of_storage = true
-    toasts.show("This browser won't save your rhythm. Copy a link to keep it.", kind: :warning)
-  }
+  if saving.write(@tune, @history) { @last_saved = @tune }
+  @last_saved_steps = saving.read_steps()
 }
 
-// The borrowed tune becomes a step after the saved one, for Undo and Redo.
-fn stop_borrowing() {
-  @is_borrowed = false
-  if @tune.rhythm != @last_saved.rhythm { @history.record(@last_saved.rhythm) }
-}
-
+// The borrowed rhythm becomes a step between your own and `next`.
 fn adopt(next: Rhythm) {
-  stop_borrowing()
-  if saved_tune() is some(own) and own.rhythm != @tune.rhythm and own.rhythm != next {
-    toasts.show("This replaces your saved rhythm. Until you leave, Undo goes back to yours.")
+  @is_borrowed = false
+  @history.change_to(@tune.rhythm)
+  if saving.read_tune() is some(own) and own.rhythm != @tune.rhythm and own.rhythm != next {
+    toasts.show("This replaces your saved rhythm. Undo twice to go back to yours.")
   }
 }
 
 fn give_back() {
-  stop_borrowing()
-  @history.undo(edit @tune.rhythm)
+  @is_borrowed = false
+  @history.offer(@tune.rhythm)
   @tune = @last_saved
-  drop_link()
+  save()
 }
 
 fn change(make_change: fn(edit Tune)) {
@@ -104,7 +98,8 @@ fn change(make_change: fn(edit Tune)) {
   }
 
   if @is_borrowed { adopt(changed.rhythm) }
-  show(changed)
+  @history.change_to(changed.rhythm)
+  @tune = changed
   save()
 }
 
@@ -118,12 +113,17 @@ pub fn set_pace(pace: Pace) { change(it => it.pace = pace) }
 
 pub fn set_limit(limit: HitLimit) { change(it => it.limit = limit) }
 
+fn show_step() {
+  @tune.rhythm = @history.current()
+  save()
+}
+
 pub fn step_back() {
   catch_up()
-  if @is_borrowed { give_back() } else if @history.undo(edit @tune.rhythm) { save() }
+  if @is_borrowed { give_back() } else if @history.undo() { show_step() }
 }
 
 pub fn step_forward() {
   catch_up()
-  if @history.redo(edit @tune.rhythm) { save() }
+  if not @is_borrowed and @history.redo() { show_step() }
 }

@@ -1,0 +1,90 @@
+#!/usr/bin/env node
+// Keeps the most steps, and then fills Chromium's storage to its last character. A page test's
+// storage can only refuse every write. Each visit is a new tab of the same browser.
+import { readFileSync } from "node:fs"
+import { after, beforeEach, test } from "node:test"
+import { openSite } from "./support/chromium.mjs"
+
+const diner = readFileSync(new URL("support/diner.js", import.meta.url), "utf8")
+const helpers = [diner, fillStorage, order, chosen, walk].join("\n")
+
+const site = await openSite(process.env.SITE)
+after(() => site.close())
+
+const visit = body => site.run("/", `{ ${helpers}; waitFor("the page", chosen).then(${body}) }`)
+
+beforeEach(() => visit(() => localStorage.clear()))
+
+// These four run in the tab.
+function fillStorage() {
+  let filler = ""
+  for (let size = 2 ** 23; size >= 1; size /= 2) {
+    try {
+      localStorage.filler = filler + "x".repeat(size)
+      filler = localStorage.filler
+    } catch (error) {
+      if (error.name !== "QuotaExceededError") throw error
+    }
+  }
+}
+
+async function order(count) {
+  const dishes = ["Havana", "The toast", "Dinner rush"]
+  for (let done = 0; done < count; done++) await click(dishes[done % dishes.length])
+}
+
+function chosen() {
+  const buttons = document.querySelectorAll(":is(.dishes, .paces) [aria-pressed=true]")
+  return [...buttons].map(button => button.textContent).join(" at ")
+}
+
+// Presses Undo or Redo until it's disabled, and says where that leads.
+async function walk(label) {
+  const button = document.querySelector(`[aria-label=${label}]`)
+  let count = 0
+  for (; !button.disabled; count++) {
+    button.click()
+    await sleep(0)
+  }
+  return `${count} to ${chosen()}`
+}
+
+test("the last 200 steps outlast the tab, both ways", { timeout: 120_000 }, async () => {
+  await visit(() => order(204))
+  await visit(async () => {
+    const walked = await walk("Undo")
+    expect(walked === "200 to Havana at 16 s", `Undo goes ${walked}`)
+  })
+  await visit(async () => {
+    const walked = await walk("Redo")
+    expect(walked === "200 to Dinner rush at 16 s", `Redo goes ${walked}`)
+  })
+})
+
+test("the oldest steps make room for a new one, and for the tune", { timeout: 120_000 }, async () => {
+  await visit(async () => {
+    await order(5)
+    fillStorage()
+    await click("Waiter's march")
+
+    // This pace has a longer name, so the tune grows.
+    await click("32 s")
+    const notices = [...document.querySelectorAll(".toast")].map(toast => toast.textContent)
+    expect(notices.length === 1 && notices[0].includes("short of room"), `it says ${notices}`)
+  })
+  await visit(async () => {
+    expect(chosen() === "Waiter's march at 32 s", `it opens with ${chosen()}`)
+    const walked = await walk("Undo")
+    expect(walked === "4 to The toast at 32 s", `Undo goes ${walked}`)
+  })
+})
+
+test("with no room for any step, the tune is still saved", { timeout: 120_000 }, async () => {
+  await visit(async () => {
+    await click("Havana")
+    localStorage.removeItem("steps")
+    fillStorage()
+    await click("The toast")
+  })
+  await visit(() => expect(chosen() === "The toast at 16 s", `it opens with ${chosen()}`))
+})
