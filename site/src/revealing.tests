@@ -1,4 +1,4 @@
-import test_tabs { css, open_tab }
+import test_tabs { BrowserTab, css, open_tab }
 import ./listening { Ear, FakeSpeaker, expect_same, first_note, listen, undisturbed }
 import ./rules/menu { Dish }
 import ./rules/score { Tune }
@@ -82,4 +82,39 @@ test "the chart has a stroke for each hit, and a marker for each layer" {
   tab.click("Pause")
   expect tab.attribute(css(".marker[data-layer=sky]"), "transform") == "translate(325.0)"
   expect tab.attribute(css(".marker:not(.silent)"), "data-layer") == "violet"
+}
+
+fn volumes(tab: BrowserTab) -> Text { tab.texts(css(".volume")).join(" ").replace(" loud", "") }
+
+test "a lone layer's button has the volume that's heard, and the chart has that among the five" {
+  tab = open_tab("/")
+  tab.set_frame_rate(1)
+  tab.click("Reveal the trick")
+  tab.click(css("button[data-layer=amber]"))
+  expect volumes(tab) == "35% 35% 90% 90% 35%"
+  expect (tab.attribute(css(".marker[data-layer=amber] circle"), "cy") else "").to_float() == 0.0
+  tab.click("Hear all five")
+  expect volumes(tab) == "0% 35% 90% 90% 35%"
+
+  listen(24s)
+  tab.click("Pause")
+  tab.click(css("button[data-layer=jade]"))
+  expect volumes(tab) == "65% 100% 65% 10% 35%"
+}
+
+test "a lone layer that has just entered has all its tables inside the windows" {
+  set_time_limit(120s)
+  tab = open_tab("/")
+  tab.click("Reveal the trick")
+  tab.click(css("button[data-layer=amber]"))
+  windows = tab.bounding_box(css(".windows"))
+  cloths = tab.bounding_boxes(css(".ring[data-layer=amber] .cloth"))
+  expect cloths.size == 16
+
+  // A table that's turned has a wider box, so this goes by the first one's.
+  for cloth in cloths {
+    across = cloth.x + cloth.width / 2.0 - (windows.x + windows.width / 2.0)
+    down = cloth.y + cloth.height / 2.0 - (windows.y + windows.height / 2.0)
+    expect across.hypot(down) + cloths[0].width / 2.0 < windows.width / 2.0
+  }
 }
