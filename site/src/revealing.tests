@@ -1,5 +1,7 @@
+import math { tau }
 import test_tabs { BrowserTab, css, open_tab }
 import ./listening { Ear, FakeSpeaker, expect_same, first_note, listen, undisturbed }
+import ./rules/layers { Layer }
 import ./rules/menu { Dish }
 import ./rules/score { Tune }
 import ./state/speaker { Speaker }
@@ -116,5 +118,46 @@ test "a lone layer that has just entered has all its tables inside the windows" 
     across = cloth.x + cloth.width / 2.0 - (windows.x + windows.width / 2.0)
     down = cloth.y + cloth.height / 2.0 - (windows.y + windows.height / 2.0)
     expect across.hypot(down) + cloths[0].width / 2.0 < windows.width / 2.0
+  }
+}
+
+fn ring_figure(tab: BrowserTab, layer: Layer, attribute: Str) -> F64 {
+  text = tab.attribute(css(".ring[data-layer={layer.name}]"), attribute) else ""
+  text.replace("scale(", "").replace(")", "").to_float() else panic("not a number")
+}
+
+// These are radii. A ring's parts are multiplied by its scale.
+const hub_edge = 92.0
+const wall_edge = 426.5
+const carpet_span = (87.5, 114.85)
+const widest_chime_edge = 123.7
+
+test "all its life, a lone layer is in view, lit, clear of the others and as loud as it says" {
+  set_time_limit(120s)
+  lone = Layer.all[each(0..Layer.all.size)]
+  tab = open_tab("/")
+  tab.set_frame_rate(1)
+  for label in ["8 s", "Reveal the trick"] { tab.click(label) }
+  for step in 1..=32 {
+    tab.click(css("button[data-layer={lone.name}]"))
+    listen(1250ms)
+    tab.click("Pause")
+
+    scale = ring_figure(tab, lone, "transform")
+    expect hub_edge < carpet_span.0 * scale and widest_chime_edge * scale < wall_edge
+    expect ring_figure(tab, lone, "opacity") == 1.0
+    for other in Layer.all.filter(layer => layer != lone) {
+      other_scale = ring_figure(tab, other, "transform")
+      expect carpet_span.1 * min(scale, other_scale) < carpet_span.0 * max(scale, other_scale)
+      expect ring_figure(tab, other, "opacity") <= 0.2
+    }
+
+    expected = Layer.all.map(layer => {
+      life = (F64(Int(layer)) + 1.25 * F64(step) / 8.0) / 5.0
+      percent = max(50.0 - 50.0 * (tau * life).cos(), if layer == lone { 35.0 } else { 0.0 })
+      "{percent.to_fixed(0)}%"
+    })
+
+    expect volumes(tab) == expected.join(" ")
   }
 }
