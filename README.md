@@ -16,7 +16,9 @@ It's written in Stet, whose pages are experimental. It has only been tried in Ch
 - **Set the tables.** Pick a piece and press a table, in the panel or in the room. Each further
   press softens its accent, until it's gone. There are ready-made rhythms too, and Undo.
 - **Reveal the trick**, or press R, to hear one layer at a time and see where each is in its life.
-  A layer that's alone is held at 35% volume or more, so that you can hear it start again.
+  A layer that's alone is held at 35% volume or more, so that you can hear it start again, and its
+  button gives that volume. The other buttons and the chart give the volumes among the five. Its
+  ring is fully lit, and while it's young all the rings shrink, to keep it inside the windows.
 - Choose how long a doubling takes, and how many hits a second a layer may average over a turn.
   Pieces that are thinned out get a silver cover. A new doubling time keeps the tempo, but may jump
   to another place in the bar. Undo leaves these two settings alone.
@@ -77,7 +79,8 @@ These are **only tested**:
   checks pauses, stalls, stereo, clipping, the echo, and that the room turns with what the ear
   hears. The script moves the audio clock itself. On the live clock, it only checks that sound
   starts, stops and resumes, and that the room stops when the sound is interrupted.
-- The drawings and figures, including that the covers, chimes and chart show what's played.
+- The drawings and figures, including that the covers, chimes and chart show what's played, and
+  that a lone layer is in view all its life.
 - The synthesized sounds.
 - Links and saving, including random changes, Undos and reloads in several tabs and on a friend's
   link. `test/storage.mjs` fills Chromium's real storage.

@@ -59,6 +59,7 @@ table chapter(ring: layers.Ring) -> Str {
 
 view LayerButton(layer: Layer) {
   live age = timing.age_of(layer, player.progress)
+  live volume = if trick.mix.has(layer) { trick.mix.volume(@age) } else { timing.volume(@age) }
   live last_mileage = glance.last_mileage(editor.tune, @age)
   live laid = editor.tune.rhythm.piece_count()
   live kept = @laid - glance.skipped_places(editor.tune, @last_mileage).size
@@ -71,7 +72,7 @@ view LayerButton(layer: Layer) {
   >
     <b>{layer.label}</b>
     <span class="tempo">"{timing.beats_per_minute(@age).to_fixed(0)} bpm"</span>
-    <small class="volume">"{(100.0 * timing.volume(@age)).to_fixed(0)}% loud"</small>
+    <small class="volume">"{(100.0 * @volume).to_fixed(0)}% loud"</small>
     <small class="kept">"{@kept}/{@laid} hits"</small>
   </button>
 }

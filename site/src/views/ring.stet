@@ -17,13 +17,16 @@ const degrees_per_table = 360.0 / F64(table_count)
 const first_scale = 5.0
 const shrinkage_per_doubling = 0.75
 
+// At this scale, a ring's widest chime is just inside the windows.
+const largest_scale_in_view = 3.44
+
 const muted_opacity = 0.2
 
 pub view Ring(layer: Layer) {
   live age = timing.age_of(layer, player.progress)
   live mileage = timing.mileage_at_age(editor.tune.pace, @age)
   live degrees = (@mileage * degrees_per_table).floor_mod(360.0)
-  live scale = first_scale * shrinkage_per_doubling.pow(@age)
+  live scale = scale_at(@age) * zoom(trick.mix, player.progress)
   live last_mileage = glance.last_mileage(editor.tune, @age)
   live skipped = glance.skipped_places(editor.tune, @last_mileage)
 
@@ -53,9 +56,20 @@ pub view Ring(layer: Layer) {
   </g>
 }
 
+fn scale_at(age: F64) -> F64 { first_scale * shrinkage_per_doubling.pow(age) }
+
+// To bring a lone layer into view, all the rings shrink together, so that it covers no other.
+fn zoom(mix: Mix, progress: F64) -> F64 {
+  :alone(lone) = mix else return 1.0
+  min(largest_scale_in_view / scale_at(timing.age_of(lone, progress)), 1.0)
+}
+
 fn opacity(layer: Layer, age: F64, mix: Mix) -> F64 {
-  if mix.has(layer) { return brightness(mix.volume(age)) }
-  muted_opacity * brightness(timing.volume(age))
+  match mix {
+    :together => brightness(timing.volume(age))
+    :alone(lone) if lone == layer => 1.0
+    :alone(_) => muted_opacity * brightness(timing.volume(age))
+  }
 }
 
 // A layer at half volume is still easy to hear, so it's still fully lit.
