@@ -23,6 +23,8 @@ async function click(label) {
   await sleep(0)
 }
 
+const playButton = () => document.querySelector(".play")
+
 // How far the picture has got, in Amber's first turn at the 16-second pace.
 async function secondsTurned() {
   for (let frame = 0; frame < 5; frame++) await new Promise(requestAnimationFrame)

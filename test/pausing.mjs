@@ -1,0 +1,40 @@
+#!/usr/bin/env node
+// Pauses the built page in ways that a page test can't. Each check's body is sent to a new tab.
+import { readFileSync } from "node:fs"
+import { after, test } from "node:test"
+import { openSite } from "./support/chromium.mjs"
+
+const helpers = ["diner.js", "studio.js"]
+  .map(name => readFileSync(new URL(`support/${name}`, import.meta.url), "utf8"))
+  .join("\n")
+
+const site = await openSite(process.env.SITE)
+after(() => site.close())
+
+const rush = "p3f1w2f1s3f1t2f1p3f1w2t1s3w1t2f1.brisk.7"
+
+function check(title, body) {
+  test(title, { timeout: 120_000 }, () => site.run(`/?tune=${rush}`, `{ ${helpers}; (${body})() }`))
+}
+
+check("a phone call pauses the page, and one press carries on from there", async () => {
+  const tap = eavesdrop()
+  await click("Start the room")
+  await waitFor("two seconds of sound", () => tap.context.currentTime > 2)
+  await tap.context.suspend()
+  await sleep(600)
+  expect(playButton().textContent === "Start the room", "the button still says Pause")
+  const stopped = await secondsTurned()
+  const heard = tap.context.currentTime - firstNote
+  expect(Math.abs(stopped - heard) < 0.03, `the room stops at ${stopped} s of ${heard} s`)
+
+  const restart = tap.context.currentTime
+  await click("Start the room")
+  await waitFor("more sound", () => tap.context.currentTime > restart + 2 && tap.loudness() > 0.1)
+  expect(await secondsTurned() > stopped + 1, "the room doesn't turn again")
+
+  await tap.context.suspend()
+  await tap.context.resume()
+  await waitFor("silence, though the sound was given back", () => tap.loudness() < 0.001)
+  expect(playButton().textContent === "Start the room", "it has started by itself")
+})
