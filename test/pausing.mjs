@@ -38,3 +38,34 @@ check("a phone call pauses the page, and one press carries on from there", async
   await waitFor("silence, though the sound was given back", () => tap.loudness() < 0.001)
   expect(playButton().textContent === "Start the room", "it has started by itself")
 })
+
+check("wherever an interruption falls, the page pauses, and no hit is lost or doubled", async () => {
+  const sound = controlSound()
+  const rehearsed = await rehearse(sound, 9)
+
+  // Each pair ends as it began. Some gaps are shorter than the notice that the speaker is given.
+  const detours = [[], ["Havana", "Dinner rush"], ["8 s", "16 s"], ["Pause", "Start the room"]]
+  const gaps = [0, 0.013, 0.031, 0.071, 0.17]
+  for (let call = 0; call < 60; call++) {
+    await click("Start the room")
+    if (sound.state === "suspended" && oneOf([true, false])) await sound.become("interrupted")
+    await sound.become("running")
+    expect(playButton().textContent === "Pause", "waiting for the sound has paused it")
+    for (let detour = 0; detour < 2; detour++) {
+      for (const label of oneOf(detours)) await click(label)
+      sound.run(oneOf(gaps))
+    }
+
+    await sound.become(oneOf(["suspended", "interrupted"]))
+    if (oneOf([true, false])) {
+      const count = sound.struck.length
+      await sound.become("running")
+      sound.run(2)
+      expect(sound.struck.length === count, `a hit is struck after call ${call}`)
+    }
+
+    expect(playButton().textContent === "Start the room", `call ${call} doesn't pause it`)
+    await expectAsRehearsed(sound, rehearsed)
+  }
+  expect(sound.struck.length > 50, `only ${sound.struck.length} hits were struck`)
+})

@@ -58,3 +58,10 @@ function eavesdrop() {
   }
   return tap
 }
+
+// Picks at random, in the same way on every run.
+let seed = 1
+function oneOf(choices) {
+  seed = seed * 48_271 % 2_147_483_647
+  return choices[seed % choices.length]
+}
