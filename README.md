@@ -12,7 +12,8 @@ It's written in Stet, whose pages are experimental. It has only been tried in Ch
 
 ## Using it
 
-- **Start the room**, or press P.
+- **Start the room**, or press P. If the browser stops the sound, as for a phone call, the page
+  pauses just there, until you start it again.
 - **Set the tables.** Pick a piece and press a table, in the panel or in the room. Each further
   press softens its accent, until it's gone. There are ready-made rhythms too, and Undo.
 - **Reveal the trick**, or press R, to hear one layer at a time and see where each is in its life.
@@ -79,6 +80,8 @@ These are **only tested**:
   checks pauses, stalls, stereo, clipping, the echo, and that the room turns with what the ear
   hears. The script moves the audio clock itself. On the live clock, it only checks that sound
   starts, stops and resumes, and that the room stops when the sound is interrupted.
+- That an interruption pauses the page, and loses or doubles no hit. `test/pausing.mjs` suspends
+  Chromium's live sound, and stops a stand-in at random moments. No real phone call has been tried.
 - The drawings and figures, including that the covers, chimes and chart show what's played, and
   that a lone layer is in view all its life.
 - The synthesized sounds.

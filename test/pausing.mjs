@@ -20,17 +20,16 @@ function check(title, body) {
 check("a phone call pauses the page, and one press carries on from there", async () => {
   const tap = eavesdrop()
   await click("Start the room")
-  await waitFor("two seconds of sound", () => tap.context.currentTime > 2)
+  await waitFor("two seconds of sound", () => tap.secondsPlayed() > 2)
   await tap.context.suspend()
   await sleep(600)
   expect(playButton().textContent === "Start the room", "the button still says Pause")
   const stopped = await secondsTurned()
-  const heard = tap.context.currentTime - firstNote
-  expect(Math.abs(stopped - heard) < 0.03, `the room stops at ${stopped} s of ${heard} s`)
+  const heard = tap.secondsPlayed()
+  expect(Math.abs(stopped - heard) < 0.001, `the room stops at ${stopped} s of ${heard} s`)
 
-  const restart = tap.context.currentTime
   await click("Start the room")
-  await waitFor("more sound", () => tap.context.currentTime > restart + 2 && tap.loudness() > 0.1)
+  await waitFor("more sound", () => tap.secondsPlayed() > heard + 2 && tap.loudness() > 0.1)
   expect(await secondsTurned() > stopped + 1, "the room doesn't turn again")
 
   await tap.context.suspend()

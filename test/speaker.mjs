@@ -124,13 +124,11 @@ check("however stale the stamp, the room is never ahead of the sound", onePlate,
 check("the room stops with the sound during a phone call", onePlate, async () => {
   const tap = eavesdrop()
   await click("Start the room")
-  await waitFor("a second of sound", () => tap.context.currentTime > 1)
+  await waitFor("a second of sound", () => tap.secondsPlayed() > 1)
   await tap.context.suspend()
   await sleep(1000)
-  const duringCall = await secondsTurned()
-  await click("Pause")
-  const overshoot = duringCall - await secondsTurned()
-  expect(overshoot <= 0, `it turned back by ${overshoot.toFixed(2)} s`)
+  const overshoot = await secondsTurned() - tap.secondsPlayed()
+  expect(Math.abs(overshoot) < 0.001, `it's ${overshoot.toFixed(3)} s ahead of the sound`)
 })
 
 check("a stall just after the first note doesn't make the next ones late", rush, async () => {

@@ -56,6 +56,14 @@ function eavesdrop() {
 
     get destination() { return this.#analyser }
   }
+
+  // The live clock may be well under way by the first note.
+  window.AudioBufferSourceNode = class extends AudioBufferSourceNode {
+    start(time) {
+      super.start(time)
+      tap.secondsPlayed ??= () => tap.context.currentTime - time
+    }
+  }
   return tap
 }
 

@@ -28,6 +28,9 @@ async function record(seconds, steps = {}) {
       context = this
     }
 
+    // Otherwise the page would take each of the recorder's stops for an interruption.
+    get state() { return "running" }
+
     async resume() {}
 
     getOutputTimestamp() {

@@ -22,6 +22,9 @@ pub fn Playback.progress_at(self, time: F64) -> F64 {
   @start_progress + (time - @start_time) / F64(@tune.pace.seconds)
 }
 
+// Where to carry on if it's stopped at `time`, which may be before it has begun.
+pub fn Playback.stopping_point(self, time: F64) -> F64 { @progress_at(max(time, @start_time)) }
+
 // Each time is worked out from the start, and not from the hit before, so errors don't add up.
 fn Playback.time_of(self, tick: Size) -> F64 {
   doublings = timing.progress_at(@tune.pace, tick) - @start_progress
@@ -29,7 +32,7 @@ fn Playback.time_of(self, tick: Size) -> F64 {
 }
 
 fn Playback.first_tick_from(self, time: F64) -> Size {
-  timing.first_tick_from(@tune.pace, @progress_at(max(time, @start_time)))
+  timing.first_tick_from(@tune.pace, @stopping_point(time))
 }
 
 pub fn Playback.first_tick_time_from(self, time: F64) -> F64 { @time_of(@first_tick_from(time)) }

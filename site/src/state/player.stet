@@ -18,8 +18,13 @@ pub var progress = 0.0
 
 var current: Playback? = none
 
+// A playback that has been cut off goes on sounding until `time`.
+data Ending { playing: Playback, time: F64 }
+
+var endings: List<Ending> = []
+
 pub fn toggle() {
-  if @is_playing { pause() } else { play() }
+  if @is_playing { pause_at(Speaker.now() + notice) } else { play() }
 }
 
 pub fn play() {
@@ -27,8 +32,8 @@ pub fn play() {
   if not @is_playing { toasts.show("This browser can't make sound.", kind: :error) }
 }
 
-fn pause() {
-  @progress = cut_off(Speaker.now() + notice)
+fn pause_at(time: F64) {
+  @progress = cut_off(time)
   @is_playing = false
 }
 
@@ -48,7 +53,10 @@ fn cut_off(time: F64) -> F64 {
   // This goes by the tick from which the next playback starts. Going by `time`, rounding could
   // repeat or lose a hit that falls just at the cut.
   Speaker.cancel_from(ended.first_tick_time_from(time))
-  ended.progress_at(time)
+  now = Speaker.now()
+  @endings.retain(ending => ending.time > now)
+  @endings.push(Ending { playing: ended, time })
+  ended.stopping_point(time)
 }
 
 task queue_notes {
@@ -76,4 +84,20 @@ task follow_sound {
     // The room waits for the first notes to reach the ear, and never turns back.
     @progress = max(@progress, playing.progress_at(Speaker.heard_time()))
   }
+}
+
+task pause_when_interrupted {
+  run while @is_playing
+
+  if not await speaker.wait_for_interruption() { return }
+  now = Speaker.now()
+
+  // Just after a change, the sound has stopped in an earlier playback than the current one.
+  if @endings.first_where(ending => ending.time > now) is some(sounding) {
+    Speaker.cancel_from(sounding.time)
+    @current = sounding.playing
+    @endings.clear()
+  }
+
+  pause_at(now)
 }

@@ -82,6 +82,16 @@ action resume(context: AudioContext) {
   await context.resume()
 }
 
+// Waits until the sound has begun, and then until the browser stops it, which stops its clock too.
+// Returns false if there's no real sound. It isn't in the port, since in a page test a call that
+// waits for a fake takes time, and so shifts every note.
+pub fn wait_for_interruption() -> Bool {
+  rig = @built_rig else return false
+  while rig.context.state != :running { _ = await rig.context.next_statechange() }
+  while rig.context.state == :running { _ = await rig.context.next_statechange() }
+  true
+}
+
 fn build_rig() -> Rig {
   context = AudioContext(sample_rate: synth.sample_rate)
 
