@@ -68,3 +68,20 @@ check("wherever an interruption falls, the page pauses, and no hit is lost or do
   }
   expect(sound.struck.length > 50, `only ${sound.struck.length} hits were struck`)
 })
+
+check("after two clicks on Pause at once, the sound goes on and the room turns", async () => {
+  function clickTwice() {
+    playButton().click()
+    playButton().click()
+  }
+
+  async function look() {
+    expect(playButton().textContent === "Pause", "it has paused")
+    const shown = firstNote + await secondsTurned()
+    expect(Math.abs(shown - (3 - latency)) < 0.03, `it shows the room at ${shown.toFixed(2)} s`)
+  }
+
+  bypassEffects()
+  const [heard] = await record(5, { 2: clickTwice, 3: look })
+  await expectTheLoop(heard)
+})
