@@ -85,3 +85,30 @@ check("after two clicks on Pause at once, the sound goes on and the room turns",
   const [heard] = await record(5, { 2: clickTwice, 3: look })
   await expectTheLoop(heard)
 })
+
+check("after any burst of presses, the button, the sound and the room agree", async () => {
+  const sound = controlSound()
+  const rehearsed = await rehearse(sound, 9)
+  await click("Reveal the trick")
+  await click("Hear all five")
+
+  // None of these changes what's to be played, and the page doesn't get to settle between them.
+  let isPlaying = true
+  const keyP = () => new KeyboardEvent("keydown", { key: "p", code: "KeyP", bubbles: true })
+  const presses = [
+    () => { playButton().click(); isPlaying = !isPlaying },
+    () => { playButton().dispatchEvent(keyP()); isPlaying = !isPlaying },
+    () => { control("Jade").click(); control("Hear all five").click(); isPlaying = true },
+    () => { control("8 s").click(); control("16 s").click() },
+  ]
+  for (let burst = 0; burst < 50; burst++) {
+    for (let left = oneOf([2, 3, 4]); left > 0; left--) oneOf(presses)()
+    await sleep(0)
+    expect((playButton().textContent === "Pause") === isPlaying, `the button is wrong at ${burst}`)
+    if (isPlaying) await waitFor("notes", () => sound.queued.at(-1)?.time > sound.time + 1)
+    sound.run(0.151)
+    expect(isPlaying || sound.queued.length === 0, `it plays on after burst ${burst}`)
+    await expectAsRehearsed(sound, rehearsed)
+  }
+  expect(sound.struck.length > 50, `only ${sound.struck.length} hits were struck`)
+})

@@ -16,10 +16,12 @@ async function waitFor(what, find) {
   return find()
 }
 
+const control = label =>
+  [...document.querySelectorAll("button, label")].find(it => it.textContent.startsWith(label))
+
 async function click(label) {
-  const control = await waitFor(label, () =>
-    [...document.querySelectorAll("button, label")].find(it => it.textContent.startsWith(label)))
-  control.click()
+  const found = await waitFor(label, () => control(label))
+  found.click()
   await sleep(0)
 }
 
