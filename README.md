@@ -82,6 +82,7 @@ These are **only tested**:
   starts, stops and resumes, and that the room stops when the sound is interrupted.
 - That an interruption pauses the page, and loses or doubles no hit. `test/pausing.mjs` suspends
   Chromium's live sound, and stops a stand-in at random moments. No real phone call has been tried.
+  It also checks that the room keeps turning with the sound after several presses at once.
 - The drawings and figures, including that the covers, chimes and chart show what's played, and
   that a lone layer is in view all its life.
 - The synthesized sounds.

@@ -35,6 +35,10 @@ pub fn play() {
 fn pause_at(time: F64) {
   @progress = cut_off(time)
   @is_playing = false
+
+  // If a start follows in the same instant, no task would see that there had been a pause.
+  queue_notes.restart()
+  pause_when_interrupted.restart()
 }
 
 // Taps one piece, if the room is quiet.
