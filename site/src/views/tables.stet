@@ -56,12 +56,12 @@ view Tray() {
     for piece in Piece.all {
       <button class="plain" aria-pressed={hand.holding == piece} on.click={hand.pick_up(piece)}>
         <Picture setting={Setting { piece, accent: :strong }}/>
-        {piece.label}
+        <span>{piece.label}</span>
       </button>
     }
     <button class="plain" aria-pressed={hand.holding is none} on.click={hand.pick_up(none)}>
       <Picture setting={none}/>
-      "Nothing"
+      <span>"Nothing"</span>
     </button>
   </div>
 }
