@@ -73,3 +73,7 @@ dialog button { background: var(--line) }
   .speedometer { min-height: 2lh; align-content: center; text-align: center }
   .stage { position: static; height: auto; margin: 0 -0.75rem 0.75rem; padding: 0 }
 }
+
+@media (width < 24rem) {
+  .panel { padding-inline: 0.65rem }
+}

@@ -24,3 +24,10 @@ small { color: var(--quiet); font-size: 0.82em }
 @media (width < 28rem) {
   .story { min-height: 4lh }
 }
+
+/* Five columns don't fit, so each layer has a row. */
+@media (width < 24rem) {
+  .layers { grid-template-columns: minmax(0, 1fr) }
+  .layers button { grid-template-columns: 4fr 5fr 6fr 6fr; justify-items: end; align-items: baseline; padding: 0.5rem; font-size: 0.8rem }
+  .layers b { justify-self: start }
+}

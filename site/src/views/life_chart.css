@@ -11,3 +11,13 @@ text { fill: var(--quiet); font-size: 14px; text-anchor: middle }
 
 .marker { fill: var(--layer); stroke: var(--layer); stroke-width: 3 }
 .marker.silent { fill: var(--panel); stroke-width: 1.5 }
+
+/* The labels would shrink with the chart. At the narrowest, only the last has room for its unit. */
+@media (width < 34rem) {
+  text { font-size: 19px }
+}
+
+@media (width < 24rem) {
+  text { font-size: 26px }
+  text:not(:last-of-type) .unit { display: none }
+}

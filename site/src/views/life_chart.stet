@@ -16,7 +16,7 @@ const full_height = 90.0
 pub view LifeChart() {
   <figure>
     <svg
-      viewBox="-8 -100 516 124"
+      viewBox="-8 -100 516 136"
       role="img"
       aria-label="A layer fades in, speeds up, thins and fades out"
     >
@@ -25,8 +25,8 @@ pub view LifeChart() {
       }
       <path class="axis" d="M0 0H500"/>
       for age in 1..layer_count {
-        <text x={F64(age) * doubling_width} y="18">
-          "{timing.beats_per_minute(F64(age)).to_fixed(0)} bpm"
+        <text x={F64(age) * doubling_width} y="4" dy="1em">
+          "{timing.beats_per_minute(F64(age)).to_fixed(0)}" <tspan class="unit">" bpm"</tspan>
         </text>
       }
       for layer in Layer.all { <Marker layer={layer}/> }

@@ -25,3 +25,8 @@
 .tables button:nth-child(8n + 5) { box-shadow: -1px 0 var(--line) }
 
 .dishes { display: grid; grid-template-columns: repeat(auto-fit, minmax(7.5rem, 1fr)); gap: 0.35rem }
+
+@media (width < 26rem) {
+  .tray { grid-template-columns: repeat(3, 1fr) }
+  .tray button { font-size: 0.75rem }
+}
