@@ -85,6 +85,7 @@ These are **only tested**:
   It also checks that the room keeps turning with the sound after several presses at once.
 - The drawings and figures, including that the covers, chimes and chart show what's played, and
   that a lone layer is in view all its life.
+- That the small labels stand apart, on screens from 320 pixels wide.
 - The synthesized sounds.
 - Links and saving, including random changes, Undos and reloads in several tabs and on a friend's
   link. `test/storage.mjs` fills Chromium's real storage.

@@ -27,7 +27,7 @@ body { background: var(--night); color: var(--linen) }
 
 .restaurant {
   display: grid;
-  grid-template: "stage header" auto "stage controls" 1fr / minmax(0, 100dvh) 30rem;
+  grid-template: "stage header" auto "stage controls" 1fr / minmax(0, calc(100dvh - 1.5rem)) 30rem;
   justify-content: center;
   gap: 0 2rem;
   min-height: 100dvh;

@@ -7,7 +7,7 @@ import ./state/speaker { Speaker, WebSpeaker }
 import ./state/trick
 import ./views/explainer { Explainer, RevealSwitch }
 import ./views/motor { Motor }
-import ./views/room { Room }
+import ./views/room { Legend, Room }
 import ./views/tables { Tables }
 import ./views/takeaway { Takeaway }
 
@@ -19,7 +19,7 @@ view Page() {
       <h1>"The " <em>"Ever Faster"</em> " Restaurant"</h1>
       <p>"A rhythm that speeds up all night, and never gets any faster."</p>
     </header>
-    <div class="stage"><Room/></div>
+    <div class="stage"><Room/><Legend/></div>
     <div class="controls">
       <div class="transport">
         <PlayButton/>

@@ -24,3 +24,19 @@ test "at any width, the small labels stand apart, and the chart's can be read" {
     expect not tab.overflows_horizontally(css("html, .panel, .tray, .layers button"))
   }
 }
+
+test "the first screen says what the covers are, next to the room" {
+  set_time_limit(120s)
+  tab = open_tab("/")
+  for (width, height) in [(320, 568), (390, 660), (768, 1024), (844, 390), (1920, 950)] {
+    tab.resize(width, height)
+    legend = tab.bounding_box(css(".stage p", showing: "Silver covers"))
+    expect legend.y + legend.height <= F64(height)
+    expect not legend.overlaps(tab.bounding_box(css(".room")))
+  }
+}
+
+test "the slider says that its limit is an average" {
+  expect open_tab("/").texts(css(".motor label span"))
+    == ["Thins a layer to 7 hits a second", "That's an average over a turn."]
+}

@@ -28,6 +28,7 @@ pub view Motor() {
         value={editor.tune.limit}
         on.input={editor.set_limit(value)}
       />
+      <span class="hint">"That's an average over a turn."</span>
     </label>
   </section>
 }

@@ -30,3 +30,11 @@
 .spoon { pointer-events: none }
 .hub { fill: #1f1226; stroke: var(--brass); stroke-width: 2.5 }
 .sunburst { fill: none; stroke: var(--brass); stroke-width: 18; stroke-dasharray: 1 9; opacity: 0.6 }
+
+.legend { margin: 0; text-align: center }
+.legend svg { display: inline; width: 1.5rem; height: 1.5rem; margin-right: 0.4rem; vertical-align: middle }
+
+/* Here the room runs off the first screen, so the legend goes above it. */
+@media (width < 58rem) and (aspect-ratio > 2 / 3) and (height < 48rem) {
+  .legend { order: -1 }
+}

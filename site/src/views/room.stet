@@ -3,6 +3,7 @@ import ../rules/layers { Layer }
 import ../state/editor
 import ./ring { Ring }
 import ./skyline { Skyline }
+import ./tableware { Cloche }
 
 pub view Room() {
   <div class="room">
@@ -23,6 +24,13 @@ pub view Room() {
       <p class="closed" role="status">"The tables are bare, so the spoon has nothing to strike."</p>
     }
   </div>
+}
+
+pub view Legend() {
+  <p class="legend hint">
+    <svg viewBox="-53 -53 106 106" aria-hidden="true"><Cloche/></svg>
+    "Silver covers mute a busy ring's weak hits."
+  </p>
 }
 
 view Spoon() {
