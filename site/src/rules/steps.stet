@@ -10,7 +10,11 @@ pub type Steps { rhythms: List<Rhythm>, at: Size }
 
 pub fn Steps.new(current: Rhythm) -> Steps { Steps { rhythms: [current], at: 0 } }
 
-pub fn Steps.current(self) -> Rhythm { @rhythms[@at] }
+pub fn Steps.current(self) -> Rhythm {
+  claim @away(0) == result
+
+  @rhythms[@at]
+}
 
 pub fn Steps.undo_count(self) -> Int { @at }
 

@@ -30,7 +30,8 @@ pub fn write(tune: Tune, take history: Steps) -> Bool {
 
 fn write_tune(tune: Tune) -> Bool { Storage.set(:local, tune_key, ticket.write(tune)) }
 
-// A browser that refuses every write would still remove the steps, for nothing. So this writes first.
+// A browser that refuses every write would still remove the steps, for nothing. So this writes
+// first.
 fn clear_steps() -> Bool {
   Storage.set(:local, steps_key, "") and Storage.set(:local, steps_key, none)
 }
