@@ -59,9 +59,9 @@ and limit. The claims are in `layers.stet`, `thinning.stet`, `score.stet` and `p
    of the right piece, for each hit of the layers that you're listening to, and no other. A playback
    lists no tick twice.
 
-The proofs stop at that list. They're about one tune that's left alone, so a change in the middle of
-a turn starts the rules afresh. They don't rule out a panic. The ranges of numbers, such as a
-table's place, are checked at run time wherever they aren't proved.
+The score's proofs stop at that list. They're about one tune that's left alone, so a change in the
+middle of a turn starts the rules afresh. They don't rule out a panic. The ranges of numbers, such
+as a table's place, are checked at run time wherever they aren't proved.
 
 It's also **proved**, in `steps.stet`, that Undo and Redo each move one step and lose no rhythm, and
 that a change keeps the 200 rhythms before it. Saving those steps and sharing them are only tested.
