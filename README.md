@@ -36,11 +36,42 @@ Your tune is saved in your browser, with Undo's and Redo's steps, and they're th
   Until then, Redo is off, and Undo goes back to your own tune, with your own pace and limit. Redo
   then gives their rhythm, followed by any steps that it already had.
 
+## The bar
+
+A rhythm has 2 to 7 beats, and 2, 3 or 4 tables to a beat. One turn is one bar, and takes as long in
+any bar, so a new bar never makes the room jump. Every tempo counts the bar's own beats. A note
+rings for as long in any bar.
+
+- More beats are added bare at the end, and fewer are cut from the end.
+- With a new number of tables to a beat, each piece goes to the nearest table in its own beat, or
+  the later of two. Where pieces meet, the strongest stays, then the one that moved least, then the
+  earliest. The page says how many came off.
+- The bar is part of the rhythm, so each change to it is one Undo step, and is saved and shared. In
+  a link it comes first, as in `?tune=3x2_w3--w3--w3--.brisk.7`. A rhythm that names no bar has 4
+  beats of 4, and those are still written that way.
+- Ready-made rhythms bring their own bars. Clear all and Surprise me keep yours. A surprise has a
+  strong plate on table 1, and plates and saucers only on beats.
+
+**Among equal accents, thinning keeps tables in this order.** The beats last longest, as below.
+
+| Beats | From the longest lasting |
+|-|-|
+| 2 | 1, 2 |
+| 3 | 1, 3, 2 |
+| 4 | 1, 3, 4, 2 |
+| 5 | 1, 4, 3, 5, 2 |
+| 6 | 1, 4, 6, 3, 5, 2 |
+| 7 | 1, 5, 3, 7, 4, 6, 2 |
+
+Then come the tables that are halfway through a beat, then those that end a beat of 3 or 4, and then
+those that are second in one. Within each of these, a table goes by the beat that it leads into. So
+3 beats of 3 has the order 1, 7, 4, then 9, 6, 3, and then 8, 5, 2.
+
 ## The rules
 
-The score is worked out in whole-number ticks. These are **proved** of it, for every rhythm, pace
-and limit. The claims are in `layers.stet`, `thinning.stet`, `score.stet` and `playback.stet`, in
-`site/src/rules`.
+The score is worked out in whole-number ticks. These are **proved** of it, for every bar, rhythm,
+pace and limit. The claims are in `layers.stet`, `thinning.stet`, `score.stet` and `playback.stet`,
+in `site/src/rules`.
 
 1. **Neighboring layers run at exactly two to one.** At every tick, the faster has turned exactly
    twice as far. No two layers have the same speed, and none stalls or jumps, except the fastest as
@@ -49,7 +80,7 @@ and limit. The claims are in `layers.stet`, `thinning.stet`, `score.stet` and `p
    played a doubling earlier, thinning included.
 3. **Thinning removes weak accents before strong ones.** If a piece passes the spoon in silence, its
    layer plays no weaker one in that turn or any later one, until it starts again. The slowest layer
-   is never thinned.
+   is only thinned with more than 17 pieces and a limit under 5.
 4. **Thinning never shifts a hit.** Every hit comes exactly as its own table passes the spoon. What
    is played under a tight limit is played at the same tick under a looser one.
 5. **A layer stays under the limit, and is thinned no more than that takes,** to within half a
