@@ -1,6 +1,7 @@
 import icons { Icon }
 import widgets/toasts
 import ./rules/speedometer
+import ./state/editor
 import ./state/keys
 import ./state/player
 import ./state/speaker { Speaker, WebSpeaker }
@@ -26,7 +27,7 @@ view Page() {
         <RevealSwitch/>
         <p class="speedometer">
           if player.progress > 0.0 {
-            {speedometer.reading(player.progress)}
+            {speedometer.reading(editor.tune.gearing().bar, player.progress)}
           } else {
             "Turn your sound on, and try to tap along."
           }

@@ -9,7 +9,9 @@ fn played(tune: Tune, from: F64, until: F64) -> List<Cue> {
   playing.take_cues(from * seconds, until * seconds)
 }
 
-fn note_of(tune: Tune, hit: Hit) -> notes.Note { notes.note_for(hit, tune.pace, :alone(:amber)) }
+fn note_of(tune: Tune, hit: Hit) -> notes.Note {
+  notes.note_for(hit, tune.gearing(), :alone(:amber))
+}
 
 test "the chart has every hit that a layer plays, and no other" (tune: Tune) {
   expect life_story(tune).map(hit => note_of(tune, hit))
@@ -30,7 +32,7 @@ test "a chime spreads from each hit of the last 0.4 seconds, and from no other" 
 }
 
 test "all through a turn, the covered pieces are those that it doesn't play" (tune: Tune) {
-  first = tune.pace.first_mileage()
+  first = tune.gearing().first_mileage()
   story = life_story(tune)
   for turn in first..32 * first by 16 {
     struck = story.filter(hit => turn <= hit.mileage < turn + 16).map(hit => hit.place)

@@ -6,6 +6,7 @@
 //
 // Time is counted in ticks. In one tick, one table of the fastest ring passes the spoon, so the
 // ticks get shorter as a doubling goes on. timing.stet turns them into seconds.
+import ./bar { Bar }
 
 pub const layer_count = 5
 
@@ -38,72 +39,81 @@ pub table notches_per_tick(ring: Ring) -> Int {
   else => 16
 }
 
-// A longer doubling has more ticks, so that every pace covers the same tempos.
-pub fn Pace.ticks(self) -> Int { 32 * @seconds }
+// How many turns the slowest ring makes in a doubling. A longer doubling has more, so that every
+// pace covers the same tempos.
+pub fn Pace.turns(self) -> Int { @seconds / 8 }
+
+// The pace alone says how the room turns. The bar says how many ticks that's counted in.
+pub data Gearing { pace: Pace, bar: Bar }
+
+// The ticks in a doubling.
+pub fn Gearing.ticks(self) -> Int { @first_mileage() * notches_per_table }
 
 pub fn Layer.ring_after(self, doublings: Size) -> Ring { (Int(self) + doublings) % layer_count }
 
-pub fn Layer.ring_at(self, pace: Pace, tick: Size) -> Ring { @ring_after(tick / pace.ticks()) }
+pub fn Layer.ring_at(self, gearing: Gearing, tick: Size) -> Ring {
+  @ring_after(tick / gearing.ticks())
+}
 
 // The layer that is one doubling further on.
 pub fn Layer.ahead(self) -> Layer { Layer.all[(Int(self) + 1) % layer_count] }
 
 // How far a layer has turned, in notches. It's counted as if the layer had been accelerating
 // forever, which makes it proportional to the layer's speed.
-pub fn Layer.position(self, pace: Pace, tick: Size) -> Int {
-  (pace.ticks() + tick % pace.ticks()) * notches_per_tick(@ring_at(pace, tick))
+pub fn Layer.position(self, gearing: Gearing, tick: Size) -> Int {
+  (gearing.ticks() + tick % gearing.ticks()) * notches_per_tick(@ring_at(gearing, tick))
 }
 
-// A layer's position in whole tables. It gets furthest at the end of a leisurely life.
-pub type Mileage = Int where 1 <= it <= 2048
+// A layer's position in whole tables. A leisurely life ends at 128 turns, of up to 28 tables.
+pub type Mileage = Int where 1 <= it <= 128 * 28
 
 // The mileage with which a layer enters.
-pub fn Pace.first_mileage(self) -> Mileage { @ticks() / notches_per_table }
+pub fn Gearing.first_mileage(self) -> Mileage { @pace.turns() * @bar.table_count() }
 
 // At every tick, the faster of two neighbors has turned exactly twice as far.
-pub proof fn neighbors_run_two_to_one(pace: Pace, tick: Size, slower: Layer, faster: Layer) {
-  require faster.ring_at(pace, tick) == slower.ring_at(pace, tick) + 1
+pub proof fn neighbors_run_two_to_one(gearing: Gearing, tick: Size, slower: Layer, faster: Layer) {
+  require faster.ring_at(gearing, tick) == slower.ring_at(gearing, tick) + 1
 
-  claim faster.position(pace, tick) == 2 * slower.position(pace, tick)
+  claim faster.position(gearing, tick) == 2 * slower.position(gearing, tick)
 }
 
-pub proof fn no_ring_is_shared(pace: Pace, tick: Size, one: Layer, other: Layer) {
-  claim one == other or one.ring_at(pace, tick) != other.ring_at(pace, tick)
+pub proof fn no_ring_is_shared(gearing: Gearing, tick: Size, one: Layer, other: Layer) {
+  claim one == other or one.ring_at(gearing, tick) != other.ring_at(gearing, tick)
 }
 
 // No layer stalls or jumps, even as it changes rings. Only the one that starts again is let off.
-pub proof fn layers_turn_smoothly(pace: Pace, tick: Size, next: Size, layer: Layer) {
+pub proof fn layers_turn_smoothly(gearing: Gearing, tick: Size, next: Size, layer: Layer) {
   require next == tick + 1
 
-  spec ring = layer.ring_at(pace, tick)
-  spec starts_again = ring == layer_count - 1 and layer.ring_at(pace, next) == 0
+  spec ring = layer.ring_at(gearing, tick)
+  spec starts_again = ring == layer_count - 1 and layer.ring_at(gearing, next) == 0
   claim starts_again
-    or layer.position(pace, next) == layer.position(pace, tick) + notches_per_tick(ring)
+    or layer.position(gearing, next) == layer.position(gearing, tick) + notches_per_tick(ring)
   claim notches_per_tick(ring) > 0
 }
 
 // A doubling later, a layer has turned exactly twice as far, unless it has started again.
-pub proof fn a_doubling_doubles(pace: Pace, tick: Size, later: Size, layer: Layer) {
-  require later == tick + pace.ticks(), layer.ring_at(pace, tick) < layer_count - 1
+pub proof fn a_doubling_doubles(gearing: Gearing, tick: Size, later: Size, layer: Layer) {
+  require later == tick + gearing.ticks(), layer.ring_at(gearing, tick) < layer_count - 1
 
-  claim layer.position(pace, later) == 2 * layer.position(pace, tick)
+  claim layer.position(gearing, later) == 2 * layer.position(gearing, tick)
 }
 
 // No table slips past the spoon between two ticks, where the score would never see it.
-pub proof fn every_table_meets_a_tick(pace: Pace, tick: Size, next: Size, layer: Layer) {
+pub proof fn every_table_meets_a_tick(gearing: Gearing, tick: Size, next: Size, layer: Layer) {
   require next == tick + 1
 
-  spec next_table = (layer.position(pace, tick) / notches_per_table + 1) * notches_per_table
-  claim layer.position(pace, next) <= next_table
+  spec next_table = (layer.position(gearing, tick) / notches_per_table + 1) * notches_per_table
+  claim layer.position(gearing, next) <= next_table
 }
 
 pub proof fn each_layer_takes_the_next_ones_place(
-  pace: Pace,
+  gearing: Gearing,
   tick: Size,
   later: Size,
   layer: Layer,
 ) {
-  require later == tick + pace.ticks()
+  require later == tick + gearing.ticks()
 
-  claim layer.position(pace, later) == layer.ahead().position(pace, tick)
+  claim layer.position(gearing, later) == layer.ahead().position(gearing, tick)
 }

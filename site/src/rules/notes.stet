@@ -1,5 +1,5 @@
 // How a hit sounds.
-import ./layers { Layer, Pace }
+import ./layers { Gearing, Layer }
 import ./rhythm { Accent, Piece, Setting }
 import ./score { Hit }
 import ./timing
@@ -8,8 +8,8 @@ import ./timing
 // to 1 on the right.
 pub data Note { piece: Piece, loudness: F64, damping: F64, pan: F64 }
 
-// A note rings for about this many tables, so that fast layers stay crisp.
-const tables_of_ringing = 3.0
+// A note rings for about this much of a turn, so that fast layers stay crisp.
+const turns_of_ringing = 3.0 / 16.0
 
 const stereo_width = 0.8
 
@@ -37,14 +37,14 @@ pub table accent_loudness(accent: Accent) -> F64 {
 // The accents that thinning takes first are the ones that sound weakest.
 claim 0.0 < accent_loudness(:soft) < accent_loudness(:medium) < accent_loudness(:strong)
 
-pub fn note_for(hit: Hit, pace: Pace, mix: Mix) -> Note {
+pub fn note_for(hit: Hit, gearing: Gearing, mix: Mix) -> Note {
   claim result.piece == hit.setting.piece
 
-  age = timing.age_at_mileage(pace, hit.mileage)
+  age = timing.age_at_mileage(gearing, hit.mileage)
   Note {
     piece: hit.setting.piece,
     loudness: accent_loudness(hit.setting.accent) * mix.volume(age),
-    damping: tables_of_ringing / timing.tables_per_second(age),
+    damping: turns_of_ringing / timing.turns_per_second(age),
     pan: stereo_width * (age / timing.lifetime - 0.5),
   }
 }

@@ -1,5 +1,8 @@
+import ./bar { common_time }
+
 fn note_at(mileage: Int, accent: Accent) -> Note {
-  note_for(Hit { mileage, place: 0, setting: Setting { piece: :wine, accent } }, :brisk, :together)
+  gearing = Gearing { pace: :brisk, bar: common_time }
+  note_for(Hit { mileage, place: 0, setting: Setting { piece: :wine, accent } }, gearing, :together)
 }
 
 test "at twice the speed, a note rings for half as long, and is further to the right" {

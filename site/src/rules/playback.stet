@@ -14,7 +14,7 @@ pub fn Playback.new(
   start_progress: F64,
   mix: Mix = :together,
 ) -> Playback {
-  next_tick = timing.first_tick_from(tune.pace, start_progress)
+  next_tick = timing.first_tick_from(tune.gearing(), start_progress)
   Playback { tune, mix, start_time, start_progress, next_tick }
 }
 
@@ -27,12 +27,12 @@ pub fn Playback.stopping_point(self, time: F64) -> F64 { @progress_at(max(time, 
 
 // Each time is worked out from the start, and not from the hit before, so errors don't add up.
 fn Playback.time_of(self, tick: Size) -> F64 {
-  doublings = timing.progress_at(@tune.pace, tick) - @start_progress
+  doublings = timing.progress_at(@tune.gearing(), tick) - @start_progress
   @start_time + doublings * F64(@tune.pace.seconds)
 }
 
 fn Playback.first_tick_from(self, time: F64) -> Size {
-  timing.first_tick_from(@tune.pace, @stopping_point(time))
+  timing.first_tick_from(@tune.gearing(), @stopping_point(time))
 }
 
 pub fn Playback.first_tick_time_from(self, time: F64) -> F64 { @time_of(@first_tick_from(time)) }
@@ -45,7 +45,7 @@ spec fn Playback.scored_at(self, tick: Size) -> [Cue] {
 spec fn Playback.scored_for(self, layer: Layer, tick: Size) -> [Cue] {
   if @mix is :alone(chosen) and layer != chosen { return [] }
   hit = @tune.hit_at(layer, tick) else return []
-  [Cue { time: @time_of(tick), note: notes.note_for(hit, @tune.pace, @mix) }]
+  [Cue { time: @time_of(tick), note: notes.note_for(hit, @tune.gearing(), @mix) }]
 }
 
 // Returns the cues before `until` that haven't been taken yet. If the caller has fallen behind,
@@ -71,7 +71,7 @@ pub fn Playback.take_cues(edit self, earliest: F64, until: F64) -> List<Cue> {
 
       if not @mix.has(layer) { continue }
       hit = @tune.hit_at(layer, tick) else continue
-      cues.push(Cue { time: @time_of(tick), note: notes.note_for(hit, @tune.pace, @mix) })
+      cues.push(Cue { time: @time_of(tick), note: notes.note_for(hit, @tune.gearing(), @mix) })
     }
   }
 

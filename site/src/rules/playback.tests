@@ -147,7 +147,8 @@ test "no turn of a layer has more hits a second than the limit" (
   dish: Dish,
 ) {
   tune = Tune { rhythm: dish.rhythm(), pace, limit }
-  for start in pace.first_mileage()..32 * pace.first_mileage() by 16 {
+  first = tune.gearing().first_mileage()
+  for start in first..32 * first by 16 {
     hits =
       List.filled_by(16, place => tune.hit_at_mileage(start + place)).count(hit => hit is not none)
     seconds = F64(pace.seconds) * (F64(start + 16) / F64(start)).log2()

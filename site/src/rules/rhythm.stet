@@ -1,7 +1,6 @@
 // A rhythm is what stands on each table in a ring of sixteen.
 
 pub const table_count = 16
-pub const tables_per_beat = 4
 
 // A table's place in the ring. People see these numbered from 1.
 pub type Place = Int where 0 <= it < table_count

@@ -1,9 +1,12 @@
 // What the spoon strikes at each tick.
-import ./layers { Layer, Mileage, Pace, notches_per_table }
+import ./bar { common_time }
+import ./layers { Gearing, Layer, Mileage, Pace, notches_per_table }
 import ./rhythm { Place, Rhythm, Setting, places, table_count }
 import ./thinning { HitLimit }
 
 pub data Tune { rhythm: Rhythm, pace: Pace = :brisk, limit: HitLimit = 7 }
+
+pub fn Tune.gearing(self) -> Gearing { Gearing { pace: @pace, bar: common_time } }
 
 // All that can be heard of a hit follows from these fields. Which layer played it isn't one of
 // them.
@@ -18,11 +21,11 @@ pub fn Tune.hit_at_mileage(self, mileage: Mileage) -> Hit? {
 }
 
 pub fn Tune.keeps(self, place: Place, mileage: Mileage) -> Bool {
-  thinning.is_kept(@rhythm, place, thinning.capacity(@limit, @pace, mileage))
+  thinning.is_kept(@rhythm, place, thinning.capacity(@limit, @gearing(), mileage))
 }
 
 pub fn Tune.hit_at(self, layer: Layer, tick: Size) -> Hit? {
-  position = layer.position(@pace, tick)
+  position = layer.position(@gearing(), tick)
   if position % notches_per_table != 0 { return none }
   @hit_at_mileage(position / notches_per_table)
 }
@@ -35,24 +38,24 @@ pub proof fn a_doubling_changes_nothing(
   layer: Layer,
   other: Layer,
 ) {
-  require later == tick + tune.pace.ticks()
+  require later == tick + tune.gearing().ticks()
 
   claim tune.hit_at(layer, later) == tune.hit_at(layer.ahead(), tick)
   claim layer == other or layer.ahead() != other.ahead()
 
-  layers.each_layer_takes_the_next_ones_place(tune.pace, tick, later, layer)
+  layers.each_layer_takes_the_next_ones_place(tune.gearing(), tick, later, layer)
 }
 
 // Whatever the limit, a hit comes exactly as its own table passes the spoon, and is that table's
 // piece. It has its layer's mileage, which sets its volume.
 pub proof fn no_hit_is_shifted(tune: Tune, layer: Layer, tick: Size) {
-  spec at_spoon = layer.position(tune.pace, tick) % (table_count * notches_per_table)
+  spec at_spoon = layer.position(tune.gearing(), tick) % (table_count * notches_per_table)
   claim if tune.hit_at(layer, tick) is some(hit) {
     at_spoon == hit.place * notches_per_table and tune.rhythm.tables[hit.place] == hit.setting
   }
 
   claim if tune.hit_at(layer, tick) is some(hit) {
-    hit.mileage * notches_per_table == layer.position(tune.pace, tick)
+    hit.mileage * notches_per_table == layer.position(tune.gearing(), tick)
   }
 }
 
@@ -78,12 +81,12 @@ pub proof fn nothing_weaker_follows_a_skip(tune: Tune, mileage: Mileage, later: 
 const notches_per_turn = table_count * notches_per_table
 
 // Which of its turns a layer is making. This only goes down when the layer starts again.
-spec fn turn_at(pace: Pace, layer: Layer, tick: Size) -> Int {
-  layer.position(pace, tick) / notches_per_turn
+spec fn turn_at(gearing: Gearing, layer: Layer, tick: Size) -> Int {
+  layer.position(gearing, tick) / notches_per_turn
 }
 
-spec fn is_at_spoon(pace: Pace, layer: Layer, tick: Size, place: Place) -> Bool {
-  layer.position(pace, tick) % notches_per_turn == place * notches_per_table
+spec fn is_at_spoon(gearing: Gearing, layer: Layer, tick: Size, place: Place) -> Bool {
+  layer.position(gearing, tick) % notches_per_turn == place * notches_per_table
 }
 
 // The same holds of what's played: once a piece has passed the spoon in silence, its layer strikes
@@ -95,8 +98,8 @@ pub proof fn nothing_weaker_is_struck(
   place: Place,
   other_tick: Size,
 ) {
-  require is_at_spoon(tune.pace, layer, tick, place), tune.hit_at(layer, tick) is none
-  require turn_at(tune.pace, layer, tick) <= turn_at(tune.pace, layer, other_tick)
+  require is_at_spoon(tune.gearing(), layer, tick, place), tune.hit_at(layer, tick) is none
+  require turn_at(tune.gearing(), layer, tick) <= turn_at(tune.gearing(), layer, other_tick)
 
   claim if tune.rhythm.tables[place] is some(skipped)
       and tune.hit_at(layer, other_tick) is some(hit) {
@@ -105,15 +108,15 @@ pub proof fn nothing_weaker_is_struck(
 
   nothing_weaker_follows_a_skip(
     tune,
-    layer.position(tune.pace, tick) / notches_per_table,
-    layer.position(tune.pace, other_tick) / notches_per_table,
+    layer.position(tune.gearing(), tick) / notches_per_table,
+    layer.position(tune.gearing(), other_tick) / notches_per_table,
   )
 }
 
 // The slowest ring is never thinned, so every piece that's laid gets struck.
 pub proof fn every_piece_is_struck(tune: Tune, layer: Layer, tick: Size, place: Place) {
-  require layer.ring_at(tune.pace, tick) == 0, tune.rhythm.tables[place] is not none
-  require layer.position(tune.pace, tick) % (table_count * notches_per_table)
+  require layer.ring_at(tune.gearing(), tick) == 0, tune.rhythm.tables[place] is not none
+  require layer.position(tune.gearing(), tick) % (table_count * notches_per_table)
     == place * notches_per_table
 
   claim tune.hit_at(layer, tick) is not none
@@ -127,8 +130,8 @@ pub proof fn what_is_kept_is_struck(
   place: Place,
   mileage: Mileage,
 ) {
-  require is_at_spoon(tune.pace, layer, tick, place)
-  require mileage / table_count == turn_at(tune.pace, layer, tick)
+  require is_at_spoon(tune.gearing(), layer, tick, place)
+  require mileage / table_count == turn_at(tune.gearing(), layer, tick)
 
   claim (tune.hit_at(layer, tick) is not none) == tune.keeps(place, mileage)
 }
@@ -136,17 +139,17 @@ pub proof fn what_is_kept_is_struck(
 // Whatever turn a layer is making, each table passes the spoon at a tick of the same doubling. So
 // there's no turn that the next proof leaves out.
 pub proof fn every_turn_is_whole(
-  pace: Pace,
+  gearing: Gearing,
   layer: Layer,
   tick: Size,
   place: Place,
   passing: Size,
 ) {
-  spec goal = turn_at(pace, layer, tick) * notches_per_turn + place * notches_per_table
-  spec speed = layers.notches_per_tick(layer.ring_at(pace, tick))
-  spec due = tick + (goal - layer.position(pace, tick)) / speed
-  claim due >= 0 and due / pace.ticks() == tick / pace.ticks()
-  claim if passing == due { layer.position(pace, passing) == goal }
+  spec goal = turn_at(gearing, layer, tick) * notches_per_turn + place * notches_per_table
+  spec speed = layers.notches_per_tick(layer.ring_at(gearing, tick))
+  spec due = tick + (goal - layer.position(gearing, tick)) / speed
+  claim due >= 0 and due / gearing.ticks() == tick / gearing.ticks()
+  claim if passing == due { layer.position(gearing, passing) == goal }
 }
 
 // Over a turn, a layer strikes as many pieces as the limit allows, and never falls silent. `ticks`
@@ -160,7 +163,7 @@ pub proof fn a_turn_is_as_full_as_the_limit_allows(
 ) {
   require start % table_count == 0, ticks.size == table_count
   require every place in places {
-    layer.position(tune.pace, ticks[place]) == (start + place) * notches_per_table
+    layer.position(tune.gearing(), ticks[place]) == (start + place) * notches_per_table
   }
 
   spec hits = places.count(place => tune.hit_at(layer, ticks[place]) is not none)
@@ -171,7 +174,7 @@ pub proof fn a_turn_is_as_full_as_the_limit_allows(
   claim hits >= 1 or tune.rhythm.piece_count() == 0
 
   // The tables that are struck are those that are kept, and those fill the room.
-  room = thinning.capacity(tune.limit, tune.pace, start)
+  room = thinning.capacity(tune.limit, tune.gearing(), start)
   thinning.the_room_is_filled(tune.rhythm, room)
   count_same(
     places,

@@ -1,4 +1,5 @@
 // How fast the rhythm would be by now, if the rush were real.
+import ./bar { Bar, common_time }
 import ./timing
 
 // Beyond this many beats a minute, there are too many digits to read.
@@ -15,8 +16,8 @@ table comparison(per_minute: Int) -> Str? {
   else                    => "AM radio"
 }
 
-pub fn reading(progress: F64) -> Text {
-  tempo = timing.beats_per_minute(timing.lifetime / 2.0 + progress)
+pub fn reading(bar: Bar, progress: F64) -> Text {
+  tempo = timing.beats_per_minute(bar, timing.lifetime / 2.0 + progress)
   per_minute = tempo.round().to_int(0, largest_shown)
     else return "It has doubled {timing.whole_doublings(progress).with_commas()} times."
 
@@ -24,6 +25,10 @@ pub fn reading(progress: F64) -> Text {
   if comparison(per_minute) is some(rival) { "{shown}, faster than {rival}." } else { "{shown}." }
 }
 
-expect reading(0.0) == "If the rush were real: 118 bpm."
-expect reading(4.0) == "If the rush were real: 1,882 bpm, faster than a hummingbird's heart."
-expect reading(5000.5) == "It has doubled 5,000 times."
+expect reading(common_time, 0.0) == "If the rush were real: 118 bpm."
+
+expect reading(common_time, 4.0)
+  == "If the rush were real: 1,882 bpm, faster than a hummingbird's heart."
+
+expect reading(common_time, 5000.5) == "It has doubled 5,000 times."
+expect reading(Bar { beats: 3, tables_per_beat: 2 }, 0.0) == "If the rush were real: 88 bpm."

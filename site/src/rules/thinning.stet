@@ -1,6 +1,6 @@
 // Which tables a crowded layer keeps. Thinning only chooses among tables, and knows nothing of
 // time.
-import ./layers { Mileage, Pace }
+import ./layers { Gearing, Mileage }
 import ./rhythm { Place, Rhythm, places, table_count }
 
 pub const lowest_limit = 3
@@ -13,14 +13,15 @@ pub type HitLimit = Int where lowest_limit <= it <= highest_limit
 // offbeats. No two weights are the same, so there's never a tie.
 const weight_in_bar = [15, 0, 8, 4, 12, 2, 10, 6, 14, 1, 9, 5, 13, 3, 11, 7]
 
-// A turn takes this many doublings, divided by the layer's mileage. It's 16 / ln 2, rounded down.
+// A turn takes this many doublings, divided by the sixteenths of a turn that the layer has made.
+// It's 16 / ln 2, rounded down.
 const turn_time_factor = 23
 
 // How many hits fit in the turn that a layer is making. It goes by the speed at the turn's end, so
 // the whole turn stays under the limit, and keeps the same tables throughout.
-pub fn capacity(limit: HitLimit, pace: Pace, mileage: Mileage) -> Int {
-  end_of_turn = (mileage / table_count + 1) * table_count
-  limit * turn_time_factor * pace.seconds / end_of_turn
+pub fn capacity(limit: HitLimit, gearing: Gearing, mileage: Mileage) -> Int {
+  turns_by_end = mileage / gearing.bar.table_count() + 1
+  limit * turn_time_factor * gearing.pace.seconds / (16 * turns_by_end)
 }
 
 fn priority(rhythm: Rhythm, place: Place) -> Int {

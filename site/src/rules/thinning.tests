@@ -24,6 +24,6 @@ test "a layer keeps as many pieces as it has room for" (rhythm: Rhythm) {
   }
 }
 
-test "even the fastest layer has room for one hit" (limit: HitLimit, pace: Pace) {
-  expect capacity(limit, pace, 32 * pace.first_mileage()) >= 1
+test "even the fastest layer has room for one hit" (limit: HitLimit, gearing: Gearing) {
+  expect capacity(limit, gearing, 32 * gearing.first_mileage()) >= 1
 }

@@ -26,7 +26,7 @@ pub view LifeChart() {
       <path class="axis" d="M0 0H500"/>
       for age in 1..layer_count {
         <text x={F64(age) * doubling_width} y="4" dy="1em">
-          "{timing.beats_per_minute(F64(age)).to_fixed(0)}" <tspan class="unit">" bpm"</tspan>
+          "{timing.beats_per_minute(editor.tune.gearing().bar, F64(age)).to_fixed(0)}" <tspan class="unit">" bpm"</tspan>
         </text>
       }
       for layer in Layer.all { <Marker layer={layer}/> }
@@ -40,8 +40,8 @@ pub view LifeChart() {
 fn strokes(tune: Tune, accent: Accent) -> Text {
   var path = ""
   for hit in glance.life_story(tune).filter(hit => hit.setting.accent == accent) {
-    x = timing.age_at_mileage(tune.pace, hit.mileage) * doubling_width
-    height = notes.note_for(hit, tune.pace, :together).loudness * full_height
+    x = timing.age_at_mileage(tune.gearing(), hit.mileage) * doubling_width
+    height = notes.note_for(hit, tune.gearing(), :together).loudness * full_height
     path.add("M{x.to_fixed(1)} 0v-{height.to_fixed(1)}")
   }
 

@@ -24,8 +24,7 @@ const muted_opacity = 0.2
 
 pub view Ring(layer: Layer) {
   live age = timing.age_of(layer, player.progress)
-  live mileage = timing.mileage_at_age(editor.tune.pace, @age)
-  live degrees = (@mileage * degrees_per_table).floor_mod(360.0)
+  live degrees = (timing.turns_at_age(editor.tune.pace, @age) * 360.0).floor_mod(360.0)
   live scale = scale_at(@age) * zoom(trick.mix, player.progress)
   live last_mileage = glance.last_mileage(editor.tune, @age)
   live skipped = glance.skipped_places(editor.tune, @last_mileage)
