@@ -27,7 +27,7 @@ view Page() {
         <RevealSwitch/>
         <p class="speedometer">
           if player.progress > 0.0 {
-            {speedometer.reading(editor.tune.gearing().bar, player.progress)}
+            {speedometer.reading(editor.tune.rhythm.bar, player.progress)}
           } else {
             "Turn your sound on, and try to tap along."
           }

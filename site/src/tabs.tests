@@ -2,9 +2,10 @@
 import random
 import test_tabs { BrowserTab, css, open_tab }
 import ./listening { Ear, FakeSpeaker }
+import ./rules/bar { Place }
 import ./rules/layers { Pace }
 import ./rules/menu { Dish }
-import ./rules/rhythm { Place, Rhythm }
+import ./rules/rhythm { Rhythm }
 import ./rules/score { Tune }
 import ./rules/thinning { HitLimit }
 import ./rules/ticket

@@ -1,6 +1,6 @@
 // What can be seen of a layer at some age.
+import ./bar { Place }
 import ./layers { Mileage }
-import ./rhythm { Place }
 import ./score { Hit, Tune }
 import ./timing
 
@@ -16,9 +16,8 @@ pub fn last_mileage(tune: Tune, age: F64) -> Mileage {
 
 // The tables that have a piece, but are thinned out of the current turn.
 pub fn skipped_places(tune: Tune, mileage: Mileage) -> List<Place> {
-  rhythm.places.filter(
-    place => tune.rhythm.tables[place] is not none and not tune.keeps(place, mileage)
-  )
+  tune.rhythm.bar.places()
+    .filter(place => tune.rhythm.tables[place] is not none and not tune.keeps(place, mileage))
 }
 
 pub fn ripples(tune: Tune, age: F64) -> List<Ripple> {

@@ -33,12 +33,13 @@ test "a chime spreads from each hit of the last 0.4 seconds, and from no other" 
 
 test "all through a turn, the covered pieces are those that it doesn't play" (tune: Tune) {
   first = tune.gearing().first_mileage()
+  tables = tune.rhythm.tables.size
   story = life_story(tune)
-  for turn in first..32 * first by 16 {
-    struck = story.filter(hit => turn <= hit.mileage < turn + 16).map(hit => hit.place)
-    silent =
-      rhythm.places.filter(place => tune.rhythm.tables[place] is not none and not struck.has(place))
-    for tables_in in [0.01, 15.99] {
+  for turn in first..32 * first by tables {
+    struck = story.filter(hit => turn <= hit.mileage < turn + tables).map(hit => hit.place)
+    silent = tune.rhythm.bar.places()
+      .filter(place => tune.rhythm.tables[place] is not none and not struck.has(place))
+    for tables_in in [0.01, F64(tables) - 0.01] {
       age = ((F64(turn) + tables_in) / F64(first)).log2()
       expect skipped_places(tune, last_mileage(tune, age)) == silent
     }

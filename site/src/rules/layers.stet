@@ -6,7 +6,7 @@
 //
 // Time is counted in ticks. In one tick, one table of the fastest ring passes the spoon, so the
 // ticks get shorter as a doubling goes on. timing.stet turns them into seconds.
-import ./bar { Bar }
+import ./bar { Bar, most_tables }
 
 pub const layer_count = 5
 
@@ -64,8 +64,8 @@ pub fn Layer.position(self, gearing: Gearing, tick: Size) -> Int {
   (gearing.ticks() + tick % gearing.ticks()) * notches_per_tick(@ring_at(gearing, tick))
 }
 
-// A layer's position in whole tables. A leisurely life ends at 128 turns, of up to 28 tables.
-pub type Mileage = Int where 1 <= it <= 128 * 28
+// A layer's position in whole tables. A leisurely life ends at 128 turns.
+pub type Mileage = Int where 1 <= it <= 128 * most_tables
 
 // The mileage with which a layer enters.
 pub fn Gearing.first_mileage(self) -> Mileage { @pace.turns() * @bar.table_count() }

@@ -1,7 +1,8 @@
 // Rhythms to start from.
 import random
+import ./bar { Place, common_time }
 import ./notation
-import ./rhythm { Piece, Place, Rhythm, Setting, places }
+import ./rhythm { Piece, Rhythm, Setting }
 
 pub table Dish | label: Str       | written: Str {
   house        | "House special"  | "p3--f1w2 s3--t2f1 p2--p3w1 s3--w2f1"
@@ -18,8 +19,8 @@ expect Dish.all.map(dish => dish.rhythm().piece_count()) == [12, 8, 7, 8, 16]
 // A rhythm by chance. Plates and saucers keep the beat, so that there's a pulse to follow, and
 // glasses are scattered between them.
 pub fn surprise(seed: u32) -> Rhythm {
-  var rng = random.new(seed), made = Rhythm.bare()
-  for place in places {
+  var rng = random.new(seed), made = Rhythm.bare(common_time)
+  for place in made.bar.places() {
     glass = glasses[rng.below(glasses.size)]
     made.tables[place] = surprise_setting(place, glass, rng.below(6) + 1)
   }

@@ -1,4 +1,5 @@
 import math { pi }
+import ./bar { Bar, common_time }
 import ./layers { Pace }
 import ./menu { Dish }
 import ./notation
@@ -34,17 +35,32 @@ test "a lone plate is struck when Risset's formula says, and as loudly" (pace: P
 }
 
 // Among equal accents, the tables that come first here last longest.
-const lasting_order = [0, 8, 12, 4, 14, 6, 10, 2, 15, 7, 11, 3, 13, 5, 9, 1]
+fn lasting_order(bar: Bar) -> List<Int> {
+  beats = ["12", "132", "1342", "14352", "146352", "1537462"][bar.beats - 2]
+  tables_before_beat = ["01", "012", "0213"][bar.tables_per_beat - 2]
+  var order = List<Int>()
+  for before in tables_before_beat.bytes {
+    for beat in beats.bytes {
+      place = Int(beat - '1') * bar.tables_per_beat - Int(before - '0')
+      order.push(place.floor_mod(bar.beats * bar.tables_per_beat))
+    }
+  }
+
+  order
+}
+
+expect lasting_order(common_time) == [0, 8, 12, 4, 14, 6, 10, 2, 15, 7, 11, 3, 13, 5, 9, 1]
 
 // A plain model of what one ring plays in a doubling. It has no ticks, and calls none of the rules.
 fn modeled_ring(tune: Tune, ring: Int, least_volume: F64) -> List<Cue> {
   var strongest_first = List<(Int, F64)>()
   for (accent, level) in [(Accent.strong, 1.0), (:medium, 0.58), (:soft, 0.3)] {
-    for place in lasting_order {
+    for place in lasting_order(tune.rhythm.bar) {
       if tune.rhythm.tables[place]?.accent == accent { strongest_first.push((place, level)) }
     }
   }
 
+  // Whatever the bar, these count sixteenths of a turn.
   seconds = tune.pace.seconds
   start = 2 * seconds * 2.pow(ring)
   var cues = List<Cue>()
@@ -52,12 +68,13 @@ fn modeled_ring(tune: Tune, ring: Int, least_volume: F64) -> List<Cue> {
     room = tune.limit * seconds * 23 / (turn + 16)
     for (place, level) in strongest_first[..min(room, strongest_first.size)] {
       setting = tune.rhythm.tables[place] else panic("only pieces are listed")
-      part = (F64(turn + place) / F64(start)).log2()
+      reached = F64(turn) + 16.0 * F64(place) / F64(tune.rhythm.tables.size)
+      part = (reached / F64(start)).log2()
       life = (F64(ring) + part) / 5.0
       note = Note {
         piece: setting.piece,
         loudness: level * max(0.5 - 0.5 * (2.0 * pi * life).cos(), least_volume),
-        damping: 3.0 * F64(seconds) / (F64(turn + place) * 2.0.ln()),
+        damping: 3.0 * F64(seconds) / (reached * 2.0.ln()),
         pan: 0.8 * life - 0.4,
       }
 
@@ -98,6 +115,16 @@ test "the menu is played as a plain model says, at every pace and limit" {
   for pace in Pace.all {
     for limit in 3..=16 {
       expect_as_modeled(Tune { ..tune, pace, limit }, :together, 0)
+    }
+  }
+}
+
+test "every bar, with all its tables laid alike, is played as a plain model says" {
+  (beats, tables_per_beat) = (each(2..=7), each(2..=4))
+  rhythm = notation.known("{beats}x{tables_per_beat}_{"w3".repeat(beats * tables_per_beat)}")
+  for pace in Pace.all {
+    for limit in [3, 4, 5, 16] {
+      expect_as_modeled(Tune { rhythm, pace, limit }, :together, 1)
     }
   }
 }
@@ -147,11 +174,12 @@ test "no turn of a layer has more hits a second than the limit" (
   dish: Dish,
 ) {
   tune = Tune { rhythm: dish.rhythm(), pace, limit }
-  first = tune.gearing().first_mileage()
-  for start in first..32 * first by 16 {
-    hits =
-      List.filled_by(16, place => tune.hit_at_mileage(start + place)).count(hit => hit is not none)
-    seconds = F64(pace.seconds) * (F64(start + 16) / F64(start)).log2()
+  (first, tables) = (tune.gearing().first_mileage(), tune.rhythm.tables.size)
+  for start in first..32 * first by tables {
+    hits = List
+      .filled_by(tables, place => tune.hit_at_mileage(start + place))
+      .count(hit => hit is not none)
+    seconds = F64(pace.seconds) * (F64(start + tables) / F64(start)).log2()
     expect F64(hits) / seconds <= F64(limit)
   }
 }

@@ -1,3 +1,4 @@
+import ./bar { common_time }
 import ./mixing { expect_loop_of }
 import ./notation
 import ./rhythm { Rhythm }
@@ -37,7 +38,8 @@ test "a loop is loud but doesn't clip, however heavy or light the rhythm" {
 }
 
 test "bare tables record silence" {
-  expect loop_of(Tune { rhythm: Rhythm.bare(), pace: :frantic }).all(sample => sample == 0.0)
+  expect loop_of(Tune { rhythm: Rhythm.bare(common_time), pace: :frantic })
+    .all(sample => sample == 0.0)
 }
 
 test "a WAV file has the standard header, and signed samples" {

@@ -1,11 +1,5 @@
-// A rhythm is what stands on each table in a ring of sixteen.
-
-pub const table_count = 16
-
-// A table's place in the ring. People see these numbered from 1.
-pub type Place = Int where 0 <= it < table_count
-
-pub const places: List<Place> = [0, 1, 2, 3, 4, 5, 6, 7, 8, 9, 10, 11, 12, 13, 14, 15]
+// A rhythm is a bar, and what stands on each of its tables.
+import ./bar { Bar, Place }
 
 pub table Piece | label: Str {
   plate         | "Plate"
@@ -26,15 +20,20 @@ claim Accent.soft.strength < Accent.medium.strength < Accent.strong.strength
 
 pub data Setting { piece: Piece, accent: Accent }
 
-pub data Rhythm { tables: List<Setting?> } where tables.size == table_count
+pub data Rhythm { bar: Bar, tables: List<Setting?> } where tables.size == bar.table_count()
 
-pub fn Rhythm.bare() -> Rhythm { Rhythm { tables: List.filled(table_count, none) } }
+pub fn Rhythm.bare(bar: Bar) -> Rhythm {
+  Rhythm { bar, tables: List.filled(bar.table_count(), none) }
+}
 
 pub fn Rhythm.piece_count(self) -> Int { @tables.count(setting => setting is not none) }
 
 // Presses a table with a piece in hand, or with none to clear it.
 pub fn Rhythm.press(edit self, place: Place, in_hand: Piece?) {
-  claim every other in 0..table_count { other == place or @tables[other] == old @tables[other] }
+  require place < @tables.size
+
+  claim @bar == old @bar
+  claim every other in 0..@tables.size { other == place or @tables[other] == old @tables[other] }
   claim if @tables[place] is some(setting) { in_hand == setting.piece }
 
   // A press only leaves a table bare if the hand is empty, or that piece was already at its

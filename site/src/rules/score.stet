@@ -1,12 +1,14 @@
 // What the spoon strikes at each tick.
-import ./bar { common_time }
+import ./bar { Place }
 import ./layers { Gearing, Layer, Mileage, Pace, notches_per_table }
-import ./rhythm { Place, Rhythm, Setting, places, table_count }
+import ./rhythm { Rhythm, Setting }
 import ./thinning { HitLimit }
 
 pub data Tune { rhythm: Rhythm, pace: Pace = :brisk, limit: HitLimit = 7 }
 
-pub fn Tune.gearing(self) -> Gearing { Gearing { pace: @pace, bar: common_time } }
+pub fn Tune.gearing(self) -> Gearing { Gearing { pace: @pace, bar: @rhythm.bar } }
+
+fn Tune.table_count(self) -> Int { @rhythm.bar.table_count() }
 
 // All that can be heard of a hit follows from these fields. Which layer played it isn't one of
 // them.
@@ -14,7 +16,7 @@ pub data Hit { mileage: Mileage, place: Place, setting: Setting }
 
 // What any layer plays when it reaches this mileage.
 pub fn Tune.hit_at_mileage(self, mileage: Mileage) -> Hit? {
-  place = mileage % table_count
+  place = mileage % @table_count()
   setting = try @rhythm.tables[place]
   if not @keeps(place, mileage) { return none }
   Hit { mileage, place, setting }
@@ -49,7 +51,7 @@ pub proof fn a_doubling_changes_nothing(
 // Whatever the limit, a hit comes exactly as its own table passes the spoon, and is that table's
 // piece. It has its layer's mileage, which sets its volume.
 pub proof fn no_hit_is_shifted(tune: Tune, layer: Layer, tick: Size) {
-  spec at_spoon = layer.position(tune.gearing(), tick) % (table_count * notches_per_table)
+  spec at_spoon = layer.position(tune.gearing(), tick) % notches_per_turn(tune.gearing())
   claim if tune.hit_at(layer, tick) is some(hit) {
     at_spoon == hit.place * notches_per_table and tune.rhythm.tables[hit.place] == hit.setting
   }
@@ -69,24 +71,24 @@ pub proof fn thinning_only_removes(tight: Tune, loose: Tune, layer: Layer, tick:
 // If an accent is skipped, no weaker one is kept in that turn, or in any later turn. This goes by
 // mileage, as the drawings do.
 pub proof fn nothing_weaker_follows_a_skip(tune: Tune, mileage: Mileage, later: Mileage) {
-  require mileage / table_count <= later / table_count
+  require mileage / tune.table_count() <= later / tune.table_count()
   require tune.hit_at_mileage(mileage) is none
 
-  claim if tune.rhythm.tables[mileage % table_count] is some(skipped)
+  claim if tune.rhythm.tables[mileage % tune.table_count()] is some(skipped)
       and tune.hit_at_mileage(later) is some(hit) {
     hit.setting.accent.strength >= skipped.accent.strength
   }
 }
 
-const notches_per_turn = table_count * notches_per_table
+spec fn notches_per_turn(gearing: Gearing) -> Int { gearing.bar.table_count() * notches_per_table }
 
 // Which of its turns a layer is making. This only goes down when the layer starts again.
 spec fn turn_at(gearing: Gearing, layer: Layer, tick: Size) -> Int {
-  layer.position(gearing, tick) / notches_per_turn
+  layer.position(gearing, tick) / notches_per_turn(gearing)
 }
 
 spec fn is_at_spoon(gearing: Gearing, layer: Layer, tick: Size, place: Place) -> Bool {
-  layer.position(gearing, tick) % notches_per_turn == place * notches_per_table
+  layer.position(gearing, tick) % notches_per_turn(gearing) == place * notches_per_table
 }
 
 // The same holds of what's played: once a piece has passed the spoon in silence, its layer strikes
@@ -113,10 +115,11 @@ pub proof fn nothing_weaker_is_struck(
   )
 }
 
-// The slowest ring is never thinned, so every piece that's laid gets struck.
+// The slowest ring strikes every piece, unless there are more than 17 and the limit is under 5.
 pub proof fn every_piece_is_struck(tune: Tune, layer: Layer, tick: Size, place: Place) {
+  require tune.rhythm.piece_count() <= 17 or tune.limit >= 5
   require layer.ring_at(tune.gearing(), tick) == 0, tune.rhythm.tables[place] is not none
-  require layer.position(tune.gearing(), tick) % (table_count * notches_per_table)
+  require layer.position(tune.gearing(), tick) % notches_per_turn(tune.gearing())
     == place * notches_per_table
 
   claim tune.hit_at(layer, tick) is not none
@@ -131,7 +134,7 @@ pub proof fn what_is_kept_is_struck(
   mileage: Mileage,
 ) {
   require is_at_spoon(tune.gearing(), layer, tick, place)
-  require mileage / table_count == turn_at(tune.gearing(), layer, tick)
+  require mileage / tune.table_count() == turn_at(tune.gearing(), layer, tick)
 
   claim (tune.hit_at(layer, tick) is not none) == tune.keeps(place, mileage)
 }
@@ -145,7 +148,7 @@ pub proof fn every_turn_is_whole(
   place: Place,
   passing: Size,
 ) {
-  spec goal = turn_at(gearing, layer, tick) * notches_per_turn + place * notches_per_table
+  spec goal = turn_at(gearing, layer, tick) * notches_per_turn(gearing) + place * notches_per_table
   spec speed = layers.notches_per_tick(layer.ring_at(gearing, tick))
   spec due = tick + (goal - layer.position(gearing, tick)) / speed
   claim due >= 0 and due / gearing.ticks() == tick / gearing.ticks()
@@ -161,14 +164,14 @@ pub proof fn a_turn_is_as_full_as_the_limit_allows(
   start: Mileage,
   ticks: [Size],
 ) {
-  require start % table_count == 0, ticks.size == table_count
-  require every place in places {
+  require start % tune.table_count() == 0, ticks.size == tune.table_count()
+  require every place in tune.rhythm.bar.places() {
     layer.position(tune.gearing(), ticks[place]) == (start + place) * notches_per_table
   }
 
-  spec hits = places.count(place => tune.hit_at(layer, ticks[place]) is not none)
-  spec end = start + table_count
-  spec allowed = tune.limit * tune.pace.seconds * table_count
+  spec hits = tune.rhythm.bar.places().count(place => tune.hit_at(layer, ticks[place]) is not none)
+  spec end = start + tune.table_count()
+  spec allowed = tune.limit * tune.pace.seconds * tune.table_count()
   claim hits * end * 6932 <= allowed * 10_000
   claim hits == tune.rhythm.piece_count() or (hits + 1) * end * 6960 > allowed * 10_000
   claim hits >= 1 or tune.rhythm.piece_count() == 0
@@ -177,7 +180,7 @@ pub proof fn a_turn_is_as_full_as_the_limit_allows(
   room = thinning.capacity(tune.limit, tune.gearing(), start)
   thinning.the_room_is_filled(tune.rhythm, room)
   count_same(
-    places,
+    tune.rhythm.bar.places(),
     place => tune.hit_at(layer, ticks[place]) is not none,
     place => thinning.is_kept(tune.rhythm, place, room),
   )

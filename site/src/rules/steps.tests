@@ -1,3 +1,4 @@
+import ./bar { common_time }
 import ./menu
 
 fn numbered(number: Int) -> Rhythm { menu.surprise(u32(number)) }
@@ -22,7 +23,7 @@ test "the most steps that are kept read back too, and one more doesn't" {
 
 test "steps whose number points outside them aren't read" {
   bare = "--".repeat(16)
-  expect Steps.parse("0.{bare}") == Steps(Rhythm.bare())
+  expect Steps.parse("0.{bare}") == Steps(Rhythm.bare(common_time))
   expect Steps.parse("{each(-1, 1)}.{bare}") is none
 }
 

@@ -1,7 +1,8 @@
 // Which tables a crowded layer keeps. Thinning only chooses among tables, and knows nothing of
 // time.
+import ./bar { Bar, Place, most_tables }
 import ./layers { Gearing, Mileage }
-import ./rhythm { Place, Rhythm, places, table_count }
+import ./rhythm { Rhythm }
 
 pub const lowest_limit = 3
 pub const highest_limit = 16
@@ -9,9 +10,23 @@ pub const highest_limit = 16
 // The most hits a second that one layer may play, averaged over a turn.
 pub type HitLimit = Int where lowest_limit <= it <= highest_limit
 
-// Among equal accents, the downbeat lasts longest, then the half bar, and so on down to the
-// offbeats. No two weights are the same, so there's never a tie.
-const weight_in_bar = [15, 0, 8, 4, 12, 2, 10, 6, 14, 1, 9, 5, 13, 3, 11, 7]
+// The weight of each beat, in bars of 2 to 7. From the heaviest down, each splits the widest gap
+// that's left, so that those which last are spread round the bar.
+const beat_weights: List<List<Int>> = [
+  [6, 5],
+  [6, 4, 5],
+  [6, 3, 5, 4],
+  [6, 2, 4, 5, 3],
+  [6, 1, 3, 5, 2, 4],
+  [6, 0, 4, 2, 5, 1, 3],
+]
+
+// Among equal accents, the heaviest table lasts longest. A table between two beats goes by the one
+// that it leads into. No two weights are the same, so there's never a tie.
+fn weight_in_bar(bar: Bar, place: Place) -> Int {
+  next_beat = place.ceil_div(bar.tables_per_beat) % bar.beats
+  bar.part_at(place).weight * 7 + beat_weights[bar.beats - 2][next_beat]
+}
 
 // A turn takes this many doublings, divided by the sixteenths of a turn that the layer has made.
 // It's 16 / ln 2, rounded down.
@@ -26,12 +41,12 @@ pub fn capacity(limit: HitLimit, gearing: Gearing, mileage: Mileage) -> Int {
 
 fn priority(rhythm: Rhythm, place: Place) -> Int {
   setting = rhythm.tables[place] else return 0
-  setting.accent.strength * table_count + weight_in_bar[place]
+  setting.accent.strength * most_tables + weight_in_bar(rhythm.bar, place)
 }
 
 // How many tables would be kept in preference to this one.
 fn rank(rhythm: Rhythm, place: Place) -> Int {
-  places.count(other => priority(rhythm, other) > priority(rhythm, place))
+  rhythm.bar.places().count(other => priority(rhythm, other) > priority(rhythm, place))
 }
 
 pub fn is_kept(rhythm: Rhythm, place: Place, room: Int) -> Bool {
@@ -55,7 +70,7 @@ pub proof fn weak_accents_go_first(
 }
 
 pub proof fn a_roomy_layer_keeps_everything(rhythm: Rhythm, place: Place, room: Int) {
-  require room >= table_count
+  require room >= rhythm.piece_count()
 
   claim is_kept(rhythm, place, room) == (rhythm.tables[place] is not none)
 }
@@ -64,14 +79,15 @@ pub proof fn a_roomy_layer_keeps_everything(rhythm: Rhythm, place: Place, room: 
 pub proof fn the_room_is_filled(rhythm: Rhythm, room: Int) {
   require room >= 0
 
-  claim places.count(place => is_kept(rhythm, place, room)) == min(room, rhythm.piece_count())
+  claim rhythm.bar.places().count(place => is_kept(rhythm, place, room))
+    == min(room, rhythm.piece_count())
 
   the_room_fills_from_the_top(rhythm, room, 0)
   prove count_above(rhythm, 0) == rhythm.piece_count()
 }
 
-spec fn count_above(rhythm: Rhythm, bar: Int) -> Int {
-  places.count(place => priority(rhythm, place) > bar)
+spec fn count_above(rhythm: Rhythm, floor: Int) -> Int {
+  rhythm.bar.places().count(place => priority(rhythm, place) > floor)
 }
 
 proof fn there_are_no_ties(rhythm: Rhythm, one: Place, other: Place) {
@@ -80,33 +96,36 @@ proof fn there_are_no_ties(rhythm: Rhythm, one: Place, other: Place) {
   }
 }
 
-// Lowering the bar by one lets in at most one more table, whose rank is the count so far.
-proof fn the_room_fills_from_the_top(rhythm: Rhythm, room: Int, bar: Int) {
-  require room >= 0, bar >= 0
-  decreases 64 - bar
+// Lowering the floor by one lets in at most one more table, whose rank is the count so far.
+proof fn the_room_fills_from_the_top(rhythm: Rhythm, room: Int, floor: Int) {
+  require room >= 0, floor >= 0
+  decreases 4 * most_tables - floor
 
-  claim places.count(place => priority(rhythm, place) > bar and rank(rhythm, place) < room)
-    == min(room, count_above(rhythm, bar))
+  claim rhythm.bar.places()
+      .count(place => priority(rhythm, place) > floor and rank(rhythm, place) < room)
+    == min(room, count_above(rhythm, floor))
 
-  if bar >= 64 { return }
-  the_room_fills_from_the_top(rhythm, room, bar + 1)
-  if places.find_where(place => priority(rhythm, place) == bar + 1) is some(at) {
-    prove every i, place in places { i == at or priority(rhythm, place) != bar + 1 } by {
-      there_are_no_ties(rhythm, place, places[at])
+  if floor >= 4 * most_tables { return }
+  the_room_fills_from_the_top(rhythm, room, floor + 1)
+  if rhythm.bar.places().find_where(place => priority(rhythm, place) == floor + 1) is some(at) {
+    prove every i, place in rhythm.bar.places() {
+      i == at or priority(rhythm, place) != floor + 1
+    } by {
+      there_are_no_ties(rhythm, place, at)
     }
 
-    prove rank(rhythm, places[at]) == count_above(rhythm, bar + 1)
+    prove rank(rhythm, at) == count_above(rhythm, floor + 1)
     count_differs_at(
-      places,
+      rhythm.bar.places(),
       at,
-      place => priority(rhythm, place) > bar,
-      place => priority(rhythm, place) > bar + 1,
+      place => priority(rhythm, place) > floor,
+      place => priority(rhythm, place) > floor + 1,
     )
     count_differs_at(
-      places,
+      rhythm.bar.places(),
       at,
-      place => priority(rhythm, place) > bar and rank(rhythm, place) < room,
-      place => priority(rhythm, place) > bar + 1 and rank(rhythm, place) < room,
+      place => priority(rhythm, place) > floor and rank(rhythm, place) < room,
+      place => priority(rhythm, place) > floor + 1 and rank(rhythm, place) < room,
     )
   }
 }

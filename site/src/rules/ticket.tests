@@ -4,3 +4,8 @@ test "a pace or a limit that the page doesn't offer is refused" {
   ending = each("", ".brisk", ".brisk.", ".brisk.2", ".brisk.17", ".sleepy.7", ".brisk.7.7")
   expect parse("--".repeat(16) + ending) is none
 }
+
+test "a tune that's cut short anywhere is refused" (tune: Tune) {
+  written = write(tune)
+  for size in 0..written.size { expect parse(written.first_bytes(size)) is none }
+}

@@ -2,9 +2,10 @@
 import router
 import storage
 import widgets/toasts
+import ../rules/bar { Place }
 import ../rules/layers { Pace }
 import ../rules/menu { Dish }
-import ../rules/rhythm { Piece, Place, Rhythm }
+import ../rules/rhythm { Piece, Rhythm }
 import ../rules/score { Tune }
 import ../rules/steps { Steps }
 import ../rules/thinning { HitLimit }

@@ -1,5 +1,6 @@
 // The piece that's being laid.
-import ../rules/rhythm { Piece, Place, Setting }
+import ../rules/bar { Place }
+import ../rules/rhythm { Piece, Setting }
 import ./editor
 import ./player
 

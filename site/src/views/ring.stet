@@ -1,17 +1,16 @@
 // One layer's ring of tables. It slides in from under the windows, and spirals inward as it speeds
 // up, so that after one doubling the picture is the same too.
+import ../rules/bar { Bar, Place }
 import ../rules/glance { Ripple }
 import ../rules/layers { Layer }
 import ../rules/notes { Mix }
-import ../rules/rhythm { Place, Setting, places, table_count }
+import ../rules/rhythm { Setting }
 import ../rules/timing
 import ../state/editor
 import ../state/hand
 import ../state/player
 import ../state/trick
 import ./tableware { Cloche, TableTop }
-
-const degrees_per_table = 360.0 / F64(table_count)
 
 // A ring is drawn with a radius of 100, and scaled. At first it's just out of sight.
 const first_scale = 5.0
@@ -23,6 +22,7 @@ const largest_scale_in_view = 3.44
 const muted_opacity = 0.2
 
 pub view Ring(layer: Layer) {
+  live bar = editor.tune.rhythm.bar
   live age = timing.age_of(layer, player.progress)
   live degrees = (timing.turns_at_age(editor.tune.pace, @age) * 360.0).floor_mod(360.0)
   live scale = scale_at(@age) * zoom(trick.mix, player.progress)
@@ -39,16 +39,17 @@ pub view Ring(layer: Layer) {
     <circle class="carpet" r="101"/>
     <circle class="rail" r="114.6"/>
     <g class="turntable" transform="rotate(-{@degrees.to_fixed(2)})">
-      for place in places {
+      for place, setting in editor.tune.rhythm.tables key place {
         <DiningTable
+          bar={@bar}
           place={place}
-          setting={editor.tune.rhythm.tables[place]}
+          setting={setting}
           is_skipped={@skipped.has(place)}
         />
       }
       if player.is_playing and trick.mix.has(layer) {
         for ripple in glance.ripples(editor.tune, @age) key ripple.hit.mileage {
-          <Chime ripple={ripple}/>
+          <Chime bar={@bar} ripple={ripple}/>
         }
       }
     </g>
@@ -74,17 +75,17 @@ fn opacity(layer: Layer, age: F64, mix: Mix) -> F64 {
 // A layer at half volume is still easy to hear, so it's still fully lit.
 fn brightness(volume: F64) -> F64 { min((2.0 * volume).sqrt(), 1.0) }
 
-fn table_transform(place: Place) -> Text {
-  "rotate({F64(place) * degrees_per_table}) translate(0 -100) scale(0.23)"
+fn table_transform(bar: Bar, place: Place) -> Text {
+  "rotate({360.0 * F64(place) / F64(bar.table_count())}) translate(0 -100) scale(0.23)"
 }
 
 // A moving table has gone before a click ends, and a pointerdown would take a finger's scroll for a
 // press. A mousedown comes at once for a mouse, and only after a tap for a finger.
-view DiningTable(place: Place, setting: Setting?, is_skipped: Bool) {
+view DiningTable(bar: Bar, place: Place, setting: Setting?, is_skipped: Bool) {
   <g
     class="dining-table"
     data-table={place + 1}
-    transform={table_transform(place)}
+    transform={table_transform(bar, place)}
     on.mousedown={if event.button == 0 { hand.press(place) }}
   >
     <path class="chairs" d="M-59-15q-7 19 2 38M59-15q7 19-2 38"/>
@@ -92,12 +93,12 @@ view DiningTable(place: Place, setting: Setting?, is_skipped: Bool) {
   </g>
 }
 
-view Chime(ripple: Ripple) {
+view Chime(bar: Bar, ripple: Ripple) {
   reach = 16.0 * F64(ripple.hit.setting.accent.strength)
 
   <circle
     class="chime"
-    transform={table_transform(ripple.hit.place)}
+    transform={table_transform(bar, ripple.hit.place)}
     r={(52.0 + reach * ripple.spread).to_fixed(1)}
     opacity={(1.0 - ripple.spread).to_fixed(2)}
   />

@@ -1,7 +1,8 @@
-// The sixteen tables laid out flat, where they hold still to be set.
+// The tables laid out flat, where they hold still to be set.
 import icons { Icon }
+import ../rules/bar { Place, common_time }
 import ../rules/menu { Dish }
-import ../rules/rhythm { Piece, Place, Rhythm, Setting, places }
+import ../rules/rhythm { Piece, Rhythm, Setting }
 import ../state/editor
 import ../state/hand
 import ./tableware { TableTop }
@@ -14,8 +15,8 @@ pub view Tables() {
     </header>
     <Tray/>
     <div class="tables">
-      for place in places {
-        <TableButton place={place} setting={editor.tune.rhythm.tables[place]}/>
+      for place, setting in editor.tune.rhythm.tables key place {
+        <TableButton place={place} setting={setting}/>
       }
     </div>
     <p class="hint">
@@ -47,7 +48,7 @@ view History() {
     >
       <Icon name={icons.redo_2}/>
     </button>
-    <button class="ghost small" on.click={editor.serve(Rhythm.bare())}>"Clear all"</button>
+    <button class="ghost small" on.click={editor.serve(Rhythm.bare(common_time))}>"Clear all"</button>
   </div>
 }
 
