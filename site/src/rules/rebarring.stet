@@ -1,0 +1,52 @@
+// Moves a rhythm into another bar, and keeps as much of it as fits.
+import ./bar { Bar, Beats, TablesPerBeat }
+import ./rhythm { Rhythm, Setting }
+
+// Beats are added bare at the end, or cut from the end.
+pub fn with_beats(rhythm: Rhythm, beats: Beats) -> Rhythm {
+  new_bar = Bar { ..rhythm.bar, beats }
+  tables = List.filled_by(new_bar.table_count(), place => if place < rhythm.tables.size {
+    rhythm.tables[place]
+  } else {
+    none
+  })
+
+  Rhythm { bar: new_bar, tables }
+}
+
+// Each piece goes to the nearest table in its own beat.
+pub fn with_tables_per_beat(rhythm: Rhythm, to: TablesPerBeat) -> Rhythm {
+  from = rhythm.bar.tables_per_beat
+  new_bar = Bar { ..rhythm.bar, tables_per_beat: to }
+  tables = List.filled_by(new_bar.table_count(), place => {
+    start = place / to * from
+    survivor(rhythm.tables[start..start + from], Move { from, to }, place % to)
+  })
+
+  Rhythm { bar: new_bar, tables }
+}
+
+// A change in the number of tables to a beat. Below, tables are counted from the start of theirs.
+data Move { from: TablesPerBeat, to: TablesPerBeat }
+
+// Halfway between two tables, this gives the later.
+fn Move.landing(self, origin: Int) -> Int { min((2 * origin * @to + @from) / (2 * @from), @to - 1) }
+
+// A whole beat is `from × to` long.
+fn Move.distance(self, origin: Int) -> Int { (origin * @to - @landing(origin) * @from).abs() }
+
+// Of the pieces that land on a table, the strongest stays, then the one that moved least, then the
+// earliest.
+fn survivor(beat: [Setting?], move: Move, target: Int) -> Setting? {
+  var best: Setting? = none, best_merit = (0, 0)
+  for origin, found in beat {
+    setting = found else continue
+    merit = (setting.accent.strength, -move.distance(origin))
+    if move.landing(origin) == target and merit > best_merit {
+      best = setting
+      best_merit = merit
+    }
+  }
+
+  best
+}
