@@ -9,7 +9,8 @@ with test_tabs, Speaker, Ear = FakeSpeaker()
 fn table_button(number: Int) -> Text { css(".tables button:nth-child({number})") }
 
 pub fn laid_tables(tab: BrowserTab) -> List<Text> {
-  names = List.filled_by(16, index => tab.name_of(table_button(index + 1)))
+  names =
+    List.filled_by(tab.count(css(".tables button")), index => tab.name_of(table_button(index + 1)))
   names.filter(name => not name.ends_with("bare"))
 }
 

@@ -2,9 +2,10 @@
 import random
 import test_tabs { BrowserTab, css, open_tab }
 import ./listening { Ear, FakeSpeaker }
-import ./rules/bar { Place }
+import ./rules/bar { Beats, TablesPerBeat }
 import ./rules/layers { Pace }
 import ./rules/menu { Dish }
+import ./rules/rebarring
 import ./rules/rhythm { Rhythm }
 import ./rules/score { Tune }
 import ./rules/thinning { HitLimit }
@@ -15,13 +16,22 @@ with test_tabs, Speaker, Ear = FakeSpeaker()
 
 const house = Tune { rhythm: Dish.house.rhythm() }
 
-type Change = order(Dish) | press(Place) | pace(Pace) | limit(HitLimit)
+// A press counts on round the ring, so it finds a table in any bar.
+type Change =
+  | order(Dish)
+  | press(Size)
+  | beats(Beats)
+  | divide(TablesPerBeat)
+  | pace(Pace)
+  | limit(HitLimit)
 
 fn random_change(edit rng: random.Rng) -> Change {
-  match rng.below(4) {
+  match rng.below(6) {
     0 => :order(Dish.all[rng.below(Dish.all.size)])
-    1 => :press(rng.below(16))
+    1 => :press(rng.below(28))
     2 => :pace(Pace.all[rng.below(Pace.all.size)])
+    3 => :beats(2 + rng.below(6))
+    4 => :divide(2 + rng.below(3))
     else => :limit(3 + rng.below(14))
   }
 }
@@ -41,9 +51,18 @@ fn make(change: Change, tab: BrowserTab, edit tune: Tune) {
       tab.click(dish.label)
       tune.rhythm = dish.rhythm()
     }
-    :press(place) => {
+    :press(count) => {
+      place = count % min(tab.count(css(".tables button")), tune.rhythm.tables.size)
       tab.click(css(".tables button:nth-child({place + 1})"))
       tune.rhythm.press(place, :wine)
+    }
+    :beats(beats) => {
+      tab.click("{beats} beats")
+      tune.rhythm = rebarring.with_beats(tune.rhythm, beats)
+    }
+    :divide(count) => {
+      tab.click("{count} tables to a beat")
+      tune.rhythm = rebarring.with_tables_per_beat(tune.rhythm, count)
     }
     :pace(pace) => {
       tab.click("{pace.seconds} s")
@@ -102,7 +121,7 @@ test "a friend's tune and your own leave each other alone, until you change its 
   guest = open_tab("/?tune={ticket.write(theirs)}")
   for _ in 0..12 {
     change = random_change(edit rng)
-    if change is :order(_) | :press(_) or rng.below(4) == 0 {
+    if change is :order(_) | :press(_) | :beats(_) | :divide(_) or rng.below(4) == 0 {
       make(change, home, edit mine)
     } else {
       make(change, guest, edit theirs)
@@ -113,7 +132,7 @@ test "a friend's tune and your own leave each other alone, until you change its 
     expect shown(home) == mine and shown(guest) == theirs
   }
 
-  make(:press(rng.below(16)), guest, edit theirs)
+  make(:press(rng.below(28)), guest, edit theirs)
   expect saved(home) == theirs and shown(home) == theirs
   guest.click("Undo")
   guest.click("Undo")
@@ -156,7 +175,7 @@ fn Record.visit_friend(edit self, tab: BrowserTab, edit rng: random.Rng) {
   match rng.below(3) {
     0 => {
       @change_to(theirs)
-      make(:press(rng.below(16)), tab, edit theirs)
+      make(:press(rng.below(28)), tab, edit theirs)
       @change_to(theirs)
     }
     1 => {

@@ -7,7 +7,7 @@ import ./state/speaker { Speaker }
 
 with test_tabs, Speaker, Ear = FakeSpeaker()
 
-fn open_and_click(labels: [Str]) -> BrowserTab {
+pub fn open_and_click(labels: [Str]) -> BrowserTab {
   tab = open_tab("/")
   for label in labels { tab.click(label) }
   tab

@@ -2,9 +2,10 @@
 import router
 import storage
 import widgets/toasts
-import ../rules/bar { Place }
+import ../rules/bar { Beats, Place, TablesPerBeat }
 import ../rules/layers { Pace }
 import ../rules/menu { Dish }
+import ../rules/rebarring
 import ../rules/rhythm { Piece, Rhythm }
 import ../rules/score { Tune }
 import ../rules/steps { Steps }
@@ -104,11 +105,34 @@ fn change(make_change: fn(edit Tune)) {
   save()
 }
 
-pub fn press(place: Place, in_hand: Piece?) { change(it => it.rhythm.press(place, in_hand)) }
+// A frozen tab may still show a table that another tab has taken away.
+pub fn press(place: Place, in_hand: Piece?) {
+  change(it => if place < it.rhythm.tables.size { it.rhythm.press(place, in_hand) })
+}
+
+pub fn clear() { change(it => it.rhythm = Rhythm.bare(it.rhythm.bar)) }
 
 pub fn serve(served: Rhythm) { change(it => it.rhythm = served) }
 
 pub fn serve_surprise() { serve(menu.surprise(u32(Random.below(1_000_000)))) }
+
+fn change_bar(rebar: fn(Rhythm) -> Rhythm) {
+  var lost = 0
+  change(it => {
+    moved = rebar(it.rhythm)
+    lost = it.rhythm.piece_count() - moved.piece_count()
+    it.rhythm = moved
+  })
+
+  if lost == 1 { toasts.show("1 piece came off. Undo brings it back.") }
+  if lost > 1 { toasts.show("{lost} pieces came off. Undo brings them back.") }
+}
+
+pub fn set_beats(beats: Beats) { change_bar(it => rebarring.with_beats(it, beats)) }
+
+pub fn set_tables_per_beat(count: TablesPerBeat) {
+  change_bar(it => rebarring.with_tables_per_beat(it, count))
+}
 
 pub fn set_pace(pace: Pace) { change(it => it.pace = pace) }
 

@@ -14,5 +14,5 @@ pub fn pick_up(choice: Piece?) {
 
 pub fn press(place: Place) {
   editor.press(place, @holding)
-  if editor.tune.rhythm.tables[place] is some(setting) { player.preview(setting) }
+  if editor.tune.rhythm.tables.get(place) is some(some(setting)) { player.preview(setting) }
 }

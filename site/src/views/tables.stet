@@ -1,10 +1,11 @@
 // The tables laid out flat, where they hold still to be set.
 import icons { Icon }
-import ../rules/bar { Place, common_time }
+import ../rules/bar { Place }
 import ../rules/menu { Dish }
-import ../rules/rhythm { Piece, Rhythm, Setting }
+import ../rules/rhythm { Piece, Setting }
 import ../state/editor
 import ../state/hand
+import ./bar_picker { BarPicker }
 import ./tableware { TableTop }
 
 pub view Tables() {
@@ -14,6 +15,7 @@ pub view Tables() {
       <History/>
     </header>
     <Tray/>
+    <BarPicker/>
     <div class="tables">
       for place, setting in editor.tune.rhythm.tables key place {
         <TableButton place={place} setting={setting}/>
@@ -48,7 +50,7 @@ view History() {
     >
       <Icon name={icons.redo_2}/>
     </button>
-    <button class="ghost small" on.click={editor.serve(Rhythm.bare(common_time))}>"Clear all"</button>
+    <button class="ghost small" on.click={editor.clear()}>"Clear all"</button>
   </div>
 }
 
