@@ -2,25 +2,37 @@
 import random
 import test_tabs { BrowserTab, css, open_tab, wait }
 import ./listening { Ear, FakeSpeaker, expect_same, first_note }
+import ./rules/bar { Beats, TablesPerBeat }
 import ./rules/layers { Layer, Pace }
 import ./rules/menu { Dish }
 import ./rules/notes { Mix }
 import ./rules/playback { Cue, Playback }
+import ./rules/rebarring
 import ./rules/score { Tune }
 import ./rules/thinning { HitLimit }
 import ./state/speaker { Speaker }
 
 with test_tabs, Speaker, Ear = FakeSpeaker()
 
-type Step = toggle | order(Dish) | pace(Pace) | limit(HitLimit) | solo(Layer) | all_five
+type Step =
+  | toggle
+  | order(Dish)
+  | beats(Beats)
+  | divide(TablesPerBeat)
+  | pace(Pace)
+  | limit(HitLimit)
+  | solo(Layer)
+  | all_five
 
 fn random_step(edit rng: random.Rng) -> Step {
-  match rng.below(7) {
+  match rng.below(9) {
     0 => :order(Dish.all[rng.below(Dish.all.size)])
     1 => :pace(Pace.all[rng.below(Pace.all.size)])
     2 => :limit(3 + rng.below(14))
     3 => :solo(Layer.all[rng.below(Layer.all.size)])
     4 => :all_five
+    5 => :beats(2 + rng.below(6))
+    6 => :divide(2 + rng.below(3))
     else => :toggle
   }
 }
@@ -39,6 +51,14 @@ fn take_step(tab: BrowserTab, edit model: Model, step: Step) {
     :order(dish) => {
       tab.click(dish.label)
       model.tune.rhythm = dish.rhythm()
+    }
+    :beats(beats) => {
+      tab.click("{beats} beats")
+      model.tune.rhythm = rebarring.with_beats(model.tune.rhythm, beats)
+    }
+    :divide(count) => {
+      tab.click("{count} tables to a beat")
+      model.tune.rhythm = rebarring.with_tables_per_beat(model.tune.rhythm, count)
     }
     :pace(pace) => {
       tab.click("{pace.seconds} s")

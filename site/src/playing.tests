@@ -10,7 +10,7 @@ with test_tabs, Speaker, Ear = FakeSpeaker()
 
 const house = Tune { rhythm: Dish.house.rhythm() }
 
-fn ring_transform(tab: BrowserTab, layer: Str) -> Text {
+pub fn ring_transform(tab: BrowserTab, layer: Str) -> Text {
   parts = [css(".ring[data-layer={layer}]"), css("[data-layer={layer}] .turntable")]
   parts.filter_map(part => tab.attribute(part, "transform")).join(" ")
 }
@@ -214,6 +214,18 @@ test "a ring is dark as it enters, and fully lit in the middle" {
     == ["0.00", "0.83", "1.00", "1.00", "0.83"]
 }
 
+pub fn download_loop(tab: BrowserTab) -> List<F64> {
+  tab.click("Download a loop")
+  wait(100ms)
+  bytes = tab.downloads()[0].body
+  var samples = List<F64>()
+  for at in 44..bytes.size by 2 {
+    samples.push(F64(i16.wrap(bytes.le16(at) else panic("half a sample"))) / 32_767.0)
+  }
+
+  samples
+}
+
 test "the downloaded loop has what the page plays, even while one layer is being heard alone" {
   set_time_limit(120s)
   tab = open_tab("/")
@@ -227,13 +239,5 @@ test "the downloaded loop has what the page plays, even while one layer is being
     .filter(cue => cue.time < 7.999)
 
   tab.click("Reveal the trick")
-  tab.click("Download a loop")
-  wait(100ms)
-  bytes = tab.downloads()[0].body
-  var samples = List<F64>()
-  for at in 44..bytes.size by 2 {
-    samples.push(F64(i16.wrap(bytes.le16(at) else panic("half a sample"))) / 32_767.0)
-  }
-
-  expect_loop_of(played, samples, 7)
+  expect_loop_of(played, download_loop(tab), 7)
 }

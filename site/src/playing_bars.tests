@@ -1,0 +1,112 @@
+// What's heard and shown in bars other than 4 beats of 4.
+import test_tabs { BrowserTab, css, open_tab }
+import ./listening { Ear, FakeSpeaker, expect_same, first_note, listen }
+import ./playing { download_loop, ring_transform }
+import ./rules/mixing { expect_loop_of }
+import ./rules/playback { Cue }
+import ./state/speaker { Speaker }
+
+with test_tabs, Speaker, Ear = FakeSpeaker()
+
+fn lay_glasses(beats: Int, tables_per_beat: Int, numbers: [Int]) -> BrowserTab {
+  tab = open_tab("/")
+  tab.set_frame_rate(1)
+  for label in ["Clear all", "{beats} beats", "{tables_per_beat} tables to a beat"] {
+    tab.click(label)
+  }
+
+  for number in numbers { tab.click("Table {number}: bare") }
+  tab
+}
+
+// What was heard in a doubling of 16 seconds, timed from its start.
+fn heard_in(doubling: Int) -> List<Cue> {
+  Ear.heard()
+    .map(cue => Cue { ..cue, time: cue.time - first_note - 16.0 * F64(doubling) })
+    .filter(cue => -0.001 < cue.time < 15.999)
+}
+
+fn times_struck() -> List<Text> { heard_in(0).map(cue => cue.time.to_fixed(3)) }
+
+test "a waltz doesn't limp, and its tempos count three beats" {
+  tab = lay_glasses(3, 2, [1, 3, 5])
+  tab.click("Reveal the trick")
+  expect tab.texts(css(".tempo")) == ["16 bpm", "31 bpm", "62 bpm", "125 bpm", "250 bpm"]
+  expect tab.texts(css("figure text")) == ["31 bpm", "62 bpm", "125 bpm", "250 bpm"]
+  tab.click("Start the room")
+  listen(3s)
+  expect times_struck() == ["0.000", "0.942", "1.848", "2.719"]
+  tab.click("Pause")
+  expect tab.texts(css(".speedometer")) == ["If the rush were real: 100 bpm."]
+}
+
+test "a waltz has the same 175 hits in each doubling, and in its loop" {
+  set_time_limit(120s)
+  tab = lay_glasses(3, 2, [1, 3, 5])
+  tab.click("Start the room")
+  listen(33s)
+  expect heard_in(0).size == 175
+
+  // Notes that share an instant come in no special order, but each has a pan of its own.
+  expect_same(
+    heard_in(1).sorted_by(cue => cue.note.pan),
+    heard_in(0).sorted_by(cue => cue.note.pan),
+  )
+
+  samples = download_loop(tab)
+  expect samples.size == 16 * 44_100
+  expect_loop_of(heard_in(0), samples, 31)
+}
+
+test "a waltz's chime is drawn round the table that was just struck" {
+  tab = lay_glasses(3, 2, [1, 3, 5])
+  tab.set_frame_rate(20)
+  tab.click("Start the room")
+  listen(1250ms)
+  chime = tab.attribute(css("[data-layer=violet] .chime"), "transform") else ""
+  expect chime == tab.attribute(css("[data-layer=violet] [data-table='3']"), "transform")
+  expect chime.starts_with("rotate(120")
+}
+
+const all_tables = List.filled_by(28, place => place + 1)
+
+fn uncovered(tab: BrowserTab, layer: Str) -> List<Int> {
+  all_tables.filter(
+    number => tab.count(css("[data-layer={layer}] [data-table='{number}'] .piece")) == 1
+  )
+}
+
+test "with 28 pieces and a tight limit, even the slowest layer is thinned" {
+  set_time_limit(120s)
+  tab = lay_glasses(7, 4, all_tables)
+  for label in ["8 s", "Reveal the trick"] { tab.click(label) }
+  tab.type(css("[type=range]"), "3")
+  expect tab.texts(css(".tempo")) == ["36 bpm", "73 bpm", "146 bpm", "291 bpm", "582 bpm"]
+  expect tab.texts(css(".kept")) == [17, 11, 6, 3, 2].map(hits => "{hits}/28 hits")
+  expect uncovered(tab, "amber").count(number => number % 2 == 1) == 14
+  expect uncovered(tab, "violet") == [1, 9, 13, 17, 21, 25]
+  tab.type(css("[type=range]"), "5")
+  expect tab.texts(css(".kept")) == [28, 19, 11, 6, 3].map(hits => "{hits}/28 hits")
+}
+
+test "a new bar during play neither restarts the room nor makes it jump" {
+  tab = lay_glasses(4, 4, [1])
+  for label in ["Reveal the trick", "Start the room"] { tab.click(label) }
+  listen(1s)
+  tab.click("7 beats")
+  listen(2s)
+  tab.click("3 tables to a beat")
+  listen(5s)
+  tab.click("Pause")
+  expect times_struck() == ["0.000", "2.719", "5.151", "7.351"]
+  expect ring_transform(tab, "violet") == "scale(2.4357) rotate(-112.94)"
+}
+
+test "a new bar at the very instant of a hit neither repeats it nor loses it" {
+  tab = lay_glasses(4, 4, [1])
+  for label in ["8 s", "Start the room"] { tab.click(label) }
+  listen(8s)
+  tab.click(each("7 beats", "3 tables to a beat"))
+  listen(250ms)
+  expect times_struck().count(time => time == "8.000") == 5
+}
