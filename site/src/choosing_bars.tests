@@ -66,6 +66,19 @@ test "each new number is one step, even on bare tables, and Clear all keeps the 
   }
 }
 
+test "a ready-made rhythm brings its own bar, and a surprise keeps that" {
+  (dish, bar) = each(
+    ("Last waltz", "3 of 2"),
+    ("Dinner bell", "4 of 3"),
+    ("Table for five", "5 of 2"),
+    ("Seven courses", "7 of 2"),
+  )
+  tab = open_and_click([dish])
+  expect bar_shown(tab) == bar and choices(tab)[0] == dish
+  tab.click("Surprise me")
+  expect bar_shown(tab) == bar and choices(tab)[0] != dish
+}
+
 fn link_to_one_glass(beats: Int, tables_per_beat: Int) -> Text {
   tab = open_and_click([
     "Clear all",

@@ -2,7 +2,7 @@
 import random
 import test_tabs { BrowserTab, css, open_tab }
 import ./listening { Ear, FakeSpeaker }
-import ./rules/bar { Beats, TablesPerBeat }
+import ./rules/bar { Bar, Beats, TablesPerBeat }
 import ./rules/layers { Pace }
 import ./rules/menu { Dish }
 import ./rules/rebarring
@@ -37,8 +37,9 @@ fn random_change(edit rng: random.Rng) -> Change {
 }
 
 fn random_tune(edit rng: random.Rng) -> Tune {
+  bar = Bar { beats: 2 + rng.below(6), tables_per_beat: 2 + rng.below(3) }
   Tune {
-    rhythm: menu.surprise(u32(rng.below(1000))),
+    rhythm: menu.surprise(bar, u32(rng.below(1000))),
     pace: Pace.all[rng.below(Pace.all.size)],
     limit: 3 + rng.below(14),
   }

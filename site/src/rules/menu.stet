@@ -1,6 +1,6 @@
 // Rhythms to start from.
 import random
-import ./bar { Place, common_time }
+import ./bar { Bar, Part }
 import ./notation
 import ./rhythm { Piece, Rhythm, Setting }
 
@@ -10,19 +10,24 @@ pub table Dish | label: Str       | written: Str {
   clave        | "Havana"         | "p3----w3 ----w3-- p1--s2-- s2----t1"
   toast        | "The toast"      | "f3--w1-- t2--w1-- f3f1w1-- t2------"
   rush         | "Dinner rush"    | "p3f1w2f1 s3f1t2f1 p3f1w2t1 s3w1t2f1"
+  waltz        | "Last waltz"     | "3x2_p3-- w2-- w2f1"
+  bell         | "Dinner bell"    | "4x3_p3--w2 --w2f1 --w3-- t2--f1"
+  five         | "Table for five" | "5x2_p3f1 --w2 ---- s3-- t2--"
+  seven        | "Seven courses"  | "7x2_p3-- w1-- s2-- w1f1 s3-- t2-- w1--"
 }
 
 pub fn Dish.rhythm(self) -> Rhythm { notation.known(@written) }
 
-expect Dish.all.map(dish => dish.rhythm().piece_count()) == [12, 8, 7, 8, 16]
+expect Dish.all.map(dish => dish.rhythm().piece_count()) == [12, 8, 7, 8, 16, 4, 7, 5, 8]
 
 // A rhythm by chance. Plates and saucers keep the beat, so that there's a pulse to follow, and
 // glasses are scattered between them.
-pub fn surprise(seed: u32) -> Rhythm {
-  var rng = random.new(seed), made = Rhythm.bare(common_time)
-  for place in made.bar.places() {
+pub fn surprise(bar: Bar, seed: u32) -> Rhythm {
+  var rng = random.new(seed), made = Rhythm.bare(bar)
+  for place in bar.places() {
     glass = glasses[rng.below(glasses.size)]
-    made.tables[place] = surprise_setting(place, glass, rng.below(6) + 1)
+    beat = place / bar.tables_per_beat
+    made.tables[place] = surprise_setting(bar.part_at(place), beat, glass, rng.below(6) + 1)
   }
 
   made
@@ -30,11 +35,12 @@ pub fn surprise(seed: u32) -> Rhythm {
 
 const glasses = [Piece.tumbler, :wine, :flute]
 
-table surprise_setting(place: Place, glass: Piece, die: Int) -> Setting? {
-  0                  | _ | _     => Setting { piece: :plate, accent: :strong }
-  8                  | _ | 1..=4 => Setting { piece: :plate, accent: :medium }
-  4 or 12            | _ | 1..=5 => Setting { piece: :saucer, accent: :strong }
-  2 or 6 or 10 or 14 | _ | 1..=4 => Setting { piece: glass, accent: :medium }
-  _                  | _ | 1..=2 => Setting { piece: glass, accent: :soft }
-  _                  | _ | _     => none
+// Beats are counted from 0.
+table surprise_setting(part: Part, beat: Int, glass: Piece, die: Int) -> Setting? {
+  :on_beat | 0           | _ | _     => Setting { piece: :plate, accent: :strong }
+  :on_beat | 2 or 4 or 6 | _ | 1..=4 => Setting { piece: :plate, accent: :medium }
+  :on_beat | 1 or 3 or 5 | _ | 1..=5 => Setting { piece: :saucer, accent: :strong }
+  :halfway | _           | _ | 1..=4 => Setting { piece: glass, accent: :medium }
+  _        | _           | _ | 1..=2 => Setting { piece: glass, accent: :soft }
+  _        | _           | _ | _     => none
 }

@@ -1,7 +1,9 @@
-import ./bar { common_time }
+import ./bar { Bar, common_time }
 import ./menu
 
-fn numbered(number: Int) -> Rhythm { menu.surprise(u32(number)) }
+fn numbered(number: Int) -> Rhythm {
+  menu.surprise(Bar { beats: 2 + number % 6, tables_per_beat: 4 }, u32(number))
+}
 
 fn after(changes: Int, undos: Int) -> Steps {
   var steps = Steps(numbered(0))

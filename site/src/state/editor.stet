@@ -114,7 +114,10 @@ pub fn clear() { change(it => it.rhythm = Rhythm.bare(it.rhythm.bar)) }
 
 pub fn serve(served: Rhythm) { change(it => it.rhythm = served) }
 
-pub fn serve_surprise() { serve(menu.surprise(u32(Random.below(1_000_000)))) }
+pub fn serve_surprise() {
+  seed = u32(Random.below(1_000_000))
+  change(it => it.rhythm = menu.surprise(it.rhythm.bar, seed))
+}
 
 fn change_bar(rebar: fn(Rhythm) -> Rhythm) {
   var lost = 0
