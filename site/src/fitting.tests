@@ -12,7 +12,7 @@ fn expect_apart(labels: [BoundingBox]) {
 
 test "at any width, the small labels stand apart, and the chart's can be read" {
   set_time_limit(120s)
-  tab = open_tab("/")
+  tab = open_tab(each("/", "/?tune=7x4_{"w3".repeat(28)}.brisk.16"))
   tab.click("Reveal the trick")
   for width in [320, 344, 360, 375, 390, 414, 480, 1280] {
     tab.resize(width, 640)
@@ -22,6 +22,29 @@ test "at any width, the small labels stand apart, and the chart's can be read" {
 
     expect tab.bounding_boxes(css("figure text")).all(label => label.height >= 12.0)
     expect not tab.overflows_horizontally(css("html, .panel, .tray, .layers button"))
+  }
+}
+
+test "in every bar, a beat keeps to one row, and no table is smaller than it was with sixteen" {
+  set_time_limit(120s)
+
+  // These were measured before there were bars.
+  (width, least_size) = each((320, 27.5), (390, 34.0), (768, 59.6), (1280, 49.0))
+  tab = open_tab("/")
+  tab.resize(width, 900)
+  tab.click("Clear all")
+  for beats in 2..=7 {
+    for count in 2..=4 {
+      for label in ["{beats} beats", "{count} tables to a beat"] { tab.click(label) }
+      tables = tab.bounding_boxes(css(".beat svg"))
+      expect tab.count(css(".beat")) == beats and tables.size == beats * count
+      for place, found in tables {
+        expect found.width >= least_size and found.y == tables[place - place % count].y
+        expect not tables[..place].any(other => other.overlaps(found))
+      }
+
+      expect not tab.overflows_horizontally(css("html, .panel, .tables, .bar-picker"))
+    }
   }
 }
 

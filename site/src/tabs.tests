@@ -54,7 +54,7 @@ fn make(change: Change, tab: BrowserTab, edit tune: Tune) {
     }
     :press(count) => {
       place = count % min(tab.count(css(".tables button")), tune.rhythm.tables.size)
-      tab.click(css(".tables button:nth-child({place + 1})"))
+      tab.click(css(".tables [data-table='{place + 1}']"))
       tune.rhythm.press(place, :wine)
     }
     :beats(beats) => {

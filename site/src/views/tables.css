@@ -1,5 +1,12 @@
 .tray { display: grid; grid-template-columns: repeat(6, 1fr); padding: 0.2rem; border-radius: 12px; background: var(--night) }
-.tables { display: grid; grid-template-columns: repeat(8, minmax(0, 1fr)); gap: 0.35rem 0 }
+
+/* The gaps come out of the panel's padding, so each table still has at least an eighth of a row. */
+.tables {
+  display: grid;
+  grid-template-columns: repeat(var(--columns), minmax(0, 1fr));
+  gap: 0.375rem;
+  margin-inline: calc((1 - var(--columns)) * 0.375rem / 2);
+}
 
 .plain {
   display: grid;
@@ -21,10 +28,18 @@
 .tables button:hover svg { scale: 1.08 }
 .tables b:not(:empty) { margin-left: 0.2em; color: var(--brass); letter-spacing: 0.05em }
 
-/* Four tables make a beat. */
-.tables button:nth-child(8n + 5) { box-shadow: -1px 0 var(--line) }
+.beat {
+  display: grid;
+  grid-template-columns: repeat(var(--tables-per-beat), minmax(0, 4.5rem));
+  justify-content: space-evenly;
+  padding: 0.3rem 0 0.1rem;
+  border-radius: 10px;
+  background: var(--night);
+  box-shadow: 0 0 0 1px var(--line);
+}
 
-.dishes { display: grid; grid-template-columns: repeat(auto-fit, minmax(7.5rem, 1fr)); gap: 0.35rem }
+.dishes { display: flex; flex-wrap: wrap; gap: 0.35rem }
+.dishes button { flex: 1 1 7.5rem }
 
 @media (width < 26rem) {
   .tray { grid-template-columns: repeat(3, 1fr) }

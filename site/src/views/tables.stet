@@ -1,8 +1,8 @@
 // The tables laid out flat, where they hold still to be set.
 import icons { Icon }
-import ../rules/bar { Place }
+import ../rules/bar { Bar, Place }
 import ../rules/menu { Dish }
-import ../rules/rhythm { Piece, Setting }
+import ../rules/rhythm { Piece, Rhythm, Setting }
 import ../state/editor
 import ../state/hand
 import ./bar_picker { BarPicker }
@@ -16,11 +16,7 @@ pub view Tables() {
     </header>
     <Tray/>
     <BarPicker/>
-    <div class="tables">
-      for place, setting in editor.tune.rhythm.tables key place {
-        <TableButton place={place} setting={setting}/>
-      }
-    </div>
+    <TablesByBeat rhythm={editor.tune.rhythm}/>
     <p class="hint">
       if hand.holding is some(piece) {
         "Press a table to lay a {piece.label.lower_ascii()}. Press again to soften it, until it's gone."
@@ -69,9 +65,32 @@ view Tray() {
   </div>
 }
 
+const most_tables_in_row = 8
+
+// Whole beats go in as few rows as will hold them, and those are as even as they can be.
+fn beats_in_row(bar: Bar) -> Int {
+  rows = bar.beats.ceil_div(most_tables_in_row / bar.tables_per_beat)
+  bar.beats.ceil_div(rows)
+}
+
+view TablesByBeat(rhythm: Rhythm) {
+  size = rhythm.bar.tables_per_beat
+
+  <div class="tables" style.--columns={beats_in_row(rhythm.bar)} style.--tables-per-beat={size}>
+    for beat in 0..rhythm.bar.beats {
+      <div class="beat" role="group" aria-label="Beat {beat + 1}">
+        for place in beat * size..(beat + 1) * size {
+          <TableButton place={place} setting={rhythm.tables[place]}/>
+        }
+      </div>
+    }
+  </div>
+}
+
 view TableButton(place: Place, setting: Setting?) {
   <button
     class="plain"
+    data-table={place + 1}
     aria-label="Table {place + 1}: {describe(setting)}"
     on.click={hand.press(place)}
   >
