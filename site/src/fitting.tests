@@ -1,4 +1,5 @@
 // How the page is laid out, on screens of several sizes.
+import math { pi }
 import test_tabs { BoundingBox, css, open_tab }
 
 with test_tabs
@@ -44,6 +45,26 @@ test "in every bar, a beat keeps to one row, and no table is smaller than it was
       }
 
       expect not tab.overflows_horizontally(css("html, .panel, .tables, .bar-picker"))
+    }
+  }
+}
+
+test "in every bar, a table in the room keeps to its own slice of the ring, chairs and all" {
+  set_time_limit(120s)
+  tab = open_tab("/")
+  tab.click("Clear all")
+  for beats in 2..=7 {
+    for count in 2..=4 {
+      for label in ["{beats} beats", "{count} tables to a beat"] { tab.click(label) }
+      hub = tab.bounding_box(css(".hub"))
+
+      // Table 1 stands upright, above the hub.
+      for part in tab.bounding_boxes(
+        css("[data-layer=rose] [data-table='1'] :is(.cloth, .chairs)")
+      ) {
+        from_center = hub.y + hub.height / 2.0 - (part.y + part.height)
+        expect part.width / 2.0 < from_center * (pi / F64(beats * count)).tan()
+      }
     }
   }
 }

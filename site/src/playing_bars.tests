@@ -70,10 +70,19 @@ test "a waltz's chime is drawn round the table that was just struck" {
 
 const all_tables = List.filled_by(28, place => place + 1)
 
-fn uncovered(tab: BrowserTab, layer: Str) -> List<Int> {
+fn tables_with(tab: BrowserTab, layer: Str, part: Str) -> List<Int> {
   all_tables.filter(
-    number => tab.count(css("[data-layer={layer}] [data-table='{number}'] .piece")) == 1
+    number => tab.count(css("[data-layer={layer}] [data-table='{number}'] {part}")) == 1
   )
+}
+
+test "a bare ring has a rug where each beat begins, and table 1's is its own" {
+  tab = lay_glasses(5, 3, [])
+  for layer in ["amber", "rose", "violet", "sky", "jade"] {
+    expect tables_with(tab, layer, ".cloth") == all_tables[..15]
+    expect tables_with(tab, layer, ".rug") == [1, 4, 7, 10, 13]
+    expect tables_with(tab, layer, ".rug.first") == [1]
+  }
 }
 
 test "with 28 pieces and a tight limit, even the slowest layer is thinned" {
@@ -83,8 +92,8 @@ test "with 28 pieces and a tight limit, even the slowest layer is thinned" {
   tab.type(css("[type=range]"), "3")
   expect tab.texts(css(".tempo")) == ["36 bpm", "73 bpm", "146 bpm", "291 bpm", "582 bpm"]
   expect tab.texts(css(".kept")) == [17, 11, 6, 3, 2].map(hits => "{hits}/28 hits")
-  expect uncovered(tab, "amber").count(number => number % 2 == 1) == 14
-  expect uncovered(tab, "violet") == [1, 9, 13, 17, 21, 25]
+  expect tables_with(tab, "amber", ".piece").count(number => number % 2 == 1) == 14
+  expect tables_with(tab, "violet", ".piece") == [1, 9, 13, 17, 21, 25]
   tab.type(css("[type=range]"), "5")
   expect tab.texts(css(".kept")) == [28, 19, 11, 6, 3].map(hits => "{hits}/28 hits")
 }

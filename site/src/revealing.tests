@@ -106,12 +106,16 @@ test "a lone layer's button has the volume that's heard, and the chart has that 
 
 test "a lone layer that has just entered has all its tables inside the windows" {
   set_time_limit(120s)
+  (beats, count) = each((4, 4), (2, 2), (7, 4))
   tab = open_tab("/")
-  tab.click("Reveal the trick")
+  for label in ["{beats} beats", "{count} tables to a beat", "Reveal the trick"] {
+    tab.click(label)
+  }
+
   tab.click(css("button[data-layer=amber]"))
   windows = tab.bounding_box(css(".windows"))
   cloths = tab.bounding_boxes(css(".ring[data-layer=amber] .cloth"))
-  expect cloths.size == 16
+  expect cloths.size == beats * count
 
   // A table that's turned has a wider box, so this goes by the first one's.
   for cloth in cloths {

@@ -15,6 +15,7 @@ pub view About() {
         "tables turn past the spoon, each twice as fast as the one outside it. They all speed up "
         "together. As the fastest fades away in the middle, a slow one slips in by the windows."
       </p>
+      <p>"One turn is one bar. Each beat begins on a rug, and table 1's is gold."</p>
       <p>
         "When a ring gets crowded, the waiters put covers on its softest pieces. The others are "
         "struck just when they would have been."

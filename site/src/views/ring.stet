@@ -75,8 +75,13 @@ fn opacity(layer: Layer, age: F64, mix: Mix) -> F64 {
 // A layer at half volume is still easy to hear, so it's still fully lit.
 fn brightness(volume: F64) -> F64 { min((2.0 * volume).sqrt(), 1.0) }
 
+// With more tables than this, they all shrink, to keep their chairs apart.
+const most_at_full_size = 18.0
+
 fn table_transform(bar: Bar, place: Place) -> Text {
-  "rotate({360.0 * F64(place) / F64(bar.table_count())}) translate(0 -100) scale(0.23)"
+  count = F64(bar.table_count())
+  scale = 0.23 * min(most_at_full_size / count, 1.0)
+  "rotate({360.0 * F64(place) / count}) translate(0 -100) scale({scale})"
 }
 
 // A moving table has gone before a click ends, and a pointerdown would take a finger's scroll for a
@@ -88,6 +93,9 @@ view DiningTable(bar: Bar, place: Place, setting: Setting?, is_skipped: Bool) {
     transform={table_transform(bar, place)}
     on.mousedown={if event.button == 0 { hand.press(place) }}
   >
+    if bar.part_at(place) == :on_beat {
+      <path class="rug" class.first={place == 0} d="M-80-52q80-14 160 0l-12 108q-68-6-136 0z"/>
+    }
     <path class="chairs" d="M-59-15q-7 19 2 38M59-15q7 19-2 38"/>
     if is_skipped { <Cloche/> } else { <TableTop setting={setting}/> }
   </g>

@@ -13,16 +13,18 @@
 .wall { fill: none; stroke: var(--brass); stroke-width: 11 }
 .windows { fill: none; stroke: #1d1738; stroke-width: 6; stroke-dasharray: 9 1 }
 
+/* It's over the city, so that a bare ring's beats can be seen. */
 .closed {
   grid-area: 1 / 1;
   place-self: end center;
-  max-width: 80%;
-  margin-bottom: 22%;
-  padding: 0.5rem 1rem;
+  padding: 0.15em 0.75em;
   border: 1px solid var(--brass);
   border-radius: 10px;
   background: var(--night);
+  font-size: clamp(0.75rem, 3.2vw, 1em);
+  line-height: 1.2;
   text-align: center;
+  text-wrap: balance;
   pointer-events: none;
   z-index: 1;
 }
