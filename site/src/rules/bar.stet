@@ -14,7 +14,12 @@ pub type Place = Int where 0 <= it < most_tables
 
 pub fn Bar.table_count(self) -> Int { @beats * @tables_per_beat }
 
-pub fn Bar.places(self) -> List<Place> { List.filled_by(@table_count(), place => place) }
+pub fn Bar.places(self) -> List<Place> {
+  claim never panics
+  claim result == range_list(0, @table_count())
+
+  List.filled_by(@table_count(), place => place)
+}
 
 // Where a table comes in its beat. The heavier parts do more to carry the pulse.
 pub table Part | weight: Int {

@@ -116,4 +116,7 @@ pub proof fn each_layer_takes_the_next_ones_place(
   require later == tick + gearing.ticks()
 
   claim layer.position(gearing, later) == layer.ahead().position(gearing, tick)
+
+  division_is_unique(later, gearing.ticks(), tick / gearing.ticks() + 1, tick % gearing.ticks())
+  prove layer.ring_at(gearing, later) == layer.ahead().ring_at(gearing, tick)
 }

@@ -91,6 +91,19 @@ spec fn is_at_spoon(gearing: Gearing, layer: Layer, tick: Size, place: Place) ->
   layer.position(gearing, tick) % notches_per_turn(gearing) == place * notches_per_table
 }
 
+// Turns and places are the same, whether they're counted in notches or in tables.
+proof fn notches_agree_with_mileage(gearing: Gearing, notches: Int) {
+  require notches >= 0
+
+  spec tables = gearing.bar.table_count()
+  spec mileage = notches / notches_per_table
+  spec into_turn = mileage % tables * notches_per_table + notches % notches_per_table
+  claim notches / notches_per_turn(gearing) == mileage / tables
+  claim notches % notches_per_turn(gearing) == into_turn
+
+  division_is_unique(notches, notches_per_turn(gearing), mileage / tables, into_turn)
+}
+
 // The same holds of what's played: once a piece has passed the spoon in silence, its layer strikes
 // no weaker one in that turn, or in any later turn.
 pub proof fn nothing_weaker_is_struck(
@@ -108,6 +121,8 @@ pub proof fn nothing_weaker_is_struck(
     hit.setting.accent.strength >= skipped.accent.strength
   }
 
+  notches_agree_with_mileage(tune.gearing(), layer.position(tune.gearing(), tick))
+  notches_agree_with_mileage(tune.gearing(), layer.position(tune.gearing(), other_tick))
   nothing_weaker_follows_a_skip(
     tune,
     layer.position(tune.gearing(), tick) / notches_per_table,
@@ -117,12 +132,19 @@ pub proof fn nothing_weaker_is_struck(
 
 // The slowest ring strikes every piece, unless there are more than 17 and the limit is under 5.
 pub proof fn every_piece_is_struck(tune: Tune, layer: Layer, tick: Size, place: Place) {
-  require tune.rhythm.piece_count() <= 17 or tune.limit >= 5
+  require place < tune.table_count(), tune.rhythm.piece_count() <= 17 or tune.limit >= 5
   require layer.ring_at(tune.gearing(), tick) == 0, tune.rhythm.tables[place] is not none
   require layer.position(tune.gearing(), tick) % notches_per_turn(tune.gearing())
     == place * notches_per_table
 
   claim tune.hit_at(layer, tick) is not none
+
+  mileage = layer.position(tune.gearing(), tick) / notches_per_table
+  room = thinning.capacity(tune.limit, tune.gearing(), mileage)
+  notches_agree_with_mileage(tune.gearing(), layer.position(tune.gearing(), tick))
+  quotient_bound(mileage, tune.table_count(), 2 * tune.pace.turns())
+  prove room >= if tune.limit >= 5 { 28 } else { 17 }
+  thinning.a_roomy_layer_keeps_everything(tune.rhythm, place, room)
 }
 
 // The room covers the tables that `keeps` turns down, and those are just the ones that go unstruck.
@@ -148,6 +170,8 @@ pub proof fn every_turn_is_whole(
   place: Place,
   passing: Size,
 ) {
+  require place < gearing.bar.table_count()
+
   spec goal = turn_at(gearing, layer, tick) * notches_per_turn(gearing) + place * notches_per_table
   spec speed = layers.notches_per_tick(layer.ring_at(gearing, tick))
   spec due = tick + (goal - layer.position(gearing, tick)) / speed
@@ -178,6 +202,7 @@ pub proof fn a_turn_is_as_full_as_the_limit_allows(
 
   // The tables that are struck are those that are kept, and those fill the room.
   room = thinning.capacity(tune.limit, tune.gearing(), start)
+  thinning.the_room_meets_the_limit(tune.limit, tune.gearing(), start, hits)
   thinning.the_room_is_filled(tune.rhythm, room)
   count_same(
     tune.rhythm.bar.places(),

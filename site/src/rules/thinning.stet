@@ -24,6 +24,9 @@ const beat_weights: List<List<Int>> = [
 // Among equal accents, the heaviest table lasts longest. A table between two beats goes by the one
 // that it leads into. No two weights are the same, so there's never a tie.
 fn weight_in_bar(bar: Bar, place: Place) -> Int {
+  claim never panics
+  claim 0 <= result < most_tables
+
   next_beat = place.ceil_div(bar.tables_per_beat) % bar.beats
   bar.part_at(place).weight * 7 + beat_weights[bar.beats - 2][next_beat]
 }
@@ -40,13 +43,22 @@ pub fn capacity(limit: HitLimit, gearing: Gearing, mileage: Mileage) -> Int {
 }
 
 fn priority(rhythm: Rhythm, place: Place) -> Int {
+  require place < rhythm.tables.size
+
+  claim never panics
+
   setting = rhythm.tables[place] else return 0
   setting.accent.strength * most_tables + weight_in_bar(rhythm.bar, place)
 }
 
 // How many tables would be kept in preference to this one.
 fn rank(rhythm: Rhythm, place: Place) -> Int {
-  rhythm.bar.places().count(other => priority(rhythm, other) > priority(rhythm, place))
+  require place < rhythm.tables.size
+
+  claim never panics
+
+  own = priority(rhythm, place)
+  rhythm.bar.places().count(other => priority(rhythm, other) > own)
 }
 
 pub fn is_kept(rhythm: Rhythm, place: Place, room: Int) -> Bool {
@@ -61,7 +73,7 @@ pub proof fn weak_accents_go_first(
   room: Int,
   less_room: Int,
 ) {
-  require less_room <= room
+  require weak < rhythm.tables.size, strong < rhythm.tables.size, less_room <= room
   require rhythm.tables[weak] is some(a)
     and rhythm.tables[strong] is some(b)
     and a.accent.strength < b.accent.strength
@@ -70,9 +82,30 @@ pub proof fn weak_accents_go_first(
 }
 
 pub proof fn a_roomy_layer_keeps_everything(rhythm: Rhythm, place: Place, room: Int) {
-  require room >= rhythm.piece_count()
+  require place < rhythm.tables.size, room >= rhythm.piece_count()
 
   claim is_kept(rhythm, place, room) == (rhythm.tables[place] is not none)
+}
+
+// A turn has room for no more hits than the limit allows, and for all but half a percent of those.
+pub proof fn the_room_meets_the_limit(
+  limit: HitLimit,
+  gearing: Gearing,
+  start: Mileage,
+  hits: Int,
+) {
+  require start % gearing.bar.table_count() == 0, hits >= 0
+
+  spec tables = gearing.bar.table_count()
+  spec room = capacity(limit, gearing, start)
+  spec allowed = limit * gearing.pace.seconds * 10_000
+  claim if hits <= room { hits * (start + tables) * 6932 <= allowed * tables }
+  claim if hits >= room { (hits + 1) * (start + tables) * 6960 > allowed * tables }
+
+  spec turns = start / tables + 1
+  prove start + tables == turns * tables
+  prove if hits <= room { hits * turns * 6932 <= allowed }
+  prove if hits >= room { (hits + 1) * turns * 6960 > allowed }
 }
 
 // Thinning takes away no more than it has to.
@@ -91,6 +124,8 @@ spec fn count_above(rhythm: Rhythm, floor: Int) -> Int {
 }
 
 proof fn there_are_no_ties(rhythm: Rhythm, one: Place, other: Place) {
+  require one < rhythm.tables.size, other < rhythm.tables.size
+
   claim if priority(rhythm, one) == priority(rhythm, other) {
     one == other or priority(rhythm, one) == 0
   }
