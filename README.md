@@ -16,6 +16,7 @@ It's written in Stet, whose pages are experimental. It has only been tried in Ch
   pauses just there, until you start it again.
 - **Set the tables.** Pick a piece and press a table, in the panel or in the room. Each further
   press softens its accent, until it's gone. There are ready-made rhythms too, and Undo.
+- **Choose the bar** above the tables, for a waltz, a shuffle, a five or a seven.
 - **Reveal the trick**, or press R, to hear one layer at a time and see where each is in its life.
   A layer that's alone is held at 35% volume or more, so that you can hear it start again, and its
   button gives that volume. The other buttons and the chart give the volumes among the five. Its
@@ -40,7 +41,7 @@ Your tune is saved in your browser, with Undo's and Redo's steps, and they're th
 
 A rhythm has 2 to 7 beats, and 2, 3 or 4 tables to a beat. One turn is one bar, and takes as long in
 any bar, so a new bar never makes the room jump. Every tempo counts the bar's own beats. A note
-rings for as long in any bar.
+rings for as long in any bar. In the room, each beat begins on a rug, and table 1's is gold.
 
 - More beats are added bare at the end, and fewer are cut from the end.
 - With a new number of tables to a beat, each piece goes to the nearest table in its own beat, or
@@ -89,6 +90,10 @@ in `site/src/rules`.
 6. **The notes that are listed for playing are the score's.** For a run of ticks, there's one note,
    of the right piece, for each hit of the layers that you're listening to, and no other. A playback
    lists no tick twice.
+7. **The bar never changes how the room turns.** At any instant that's a tick in two bars, a layer
+   has made just as many turns in both. Each turn has a tick for every table, at exactly even steps.
+8. **Among equal accents,** table 1 lasts longest, then the other beats, then the tables halfway
+   through a beat, and then the rest.
 
 The score's proofs stop at that list. They're about one tune that's left alone, so a change in the
 middle of a turn starts the rules afresh. They don't rule out a panic. The ranges of numbers, such
@@ -97,10 +102,16 @@ as a table's place, are checked at run time wherever they aren't proved.
 It's also **proved**, in `steps.stet`, that Undo and Redo each move one step and lose no rhythm, and
 that a change keeps the 200 rhythms before it. Saving those steps and sharing them are only tested.
 
+In `rebarring.stet`, it's **proved** that a new number of beats only adds bare tables or cuts them
+from the end. With a new number of tables, it's proved of one beat that each piece lands on the
+nearest, that none is made up, and that none gives way to a weaker one. Choosing between equal
+accents, joining the beats up again and counting what came off are only tested.
+
 These are **only tested**:
 
 - Turning ticks into seconds and back, and each note's volume, damping and place in the stereo.
-  They're compared with a plain model of Risset's formula. Among equal accents, offbeats go first.
+  They're compared with a plain model of Risset's formula, in every bar. So is thinning's order
+  within each group, and that 4 beats of 4 sounds as it did before there were bars.
 - That the page gives those notes to the speaker through pauses, edits, the reveal and a hidden tab
   that wakes once a second. After a stall, hits that can't start on time are dropped and not played
   late. These tests listen through a fake speaker.
@@ -116,8 +127,9 @@ These are **only tested**:
   It also checks that the room keeps turning with the sound after several presses at once.
 - The drawings and figures, including that the covers, chimes and chart show what's played, and
   that a lone layer is in view all its life.
-- That the small labels stand apart, on screens from 320 pixels wide.
-- The synthesized sounds.
+- That the small labels stand apart, and that each bar's tables fit the panel and the ring, on
+  screens from 320 pixels wide.
+- The synthesized sounds, and the surprises.
 - Links and saving, including random changes, Undos and reloads in several tabs and on a friend's
   link. `test/storage.mjs` fills Chromium's real storage.
 

@@ -120,3 +120,34 @@ pub proof fn each_layer_takes_the_next_ones_place(
   division_is_unique(later, gearing.ticks(), tick / gearing.ticks() + 1, tick % gearing.ticks())
   prove layer.ring_at(gearing, later) == layer.ahead().ring_at(gearing, tick)
 }
+
+// Two ticks are the same instant if they're as many doublings from the start. Whatever the two
+// bars, a layer is then on the same ring, and has made just as many turns.
+pub proof fn the_bar_never_changes_the_turning(
+  one: Gearing,
+  tick: Size,
+  other: Gearing,
+  other_tick: Size,
+  layer: Layer,
+) {
+  require one.pace == other.pace, tick * other.ticks() == other_tick * one.ticks()
+
+  claim layer.ring_at(one, tick) == layer.ring_at(other, other_tick)
+  claim layer.position(one, tick) * other.bar.table_count()
+    == layer.position(other, other_tick) * one.bar.table_count()
+
+  spec both = one.ticks() * other.ticks()
+  spec instant = tick * other.ticks()
+  division_is_unique(instant, both, tick / one.ticks(), tick % one.ticks() * other.ticks())
+  division_is_unique(
+    instant,
+    both,
+    other_tick / other.ticks(),
+    other_tick % other.ticks() * one.ticks(),
+  )
+  prove tick / one.ticks() == other_tick / other.ticks()
+  prove tick % one.ticks() * other.bar.table_count()
+      == other_tick % other.ticks() * one.bar.table_count() by {
+    cases one.pace
+  }
+}

@@ -4,6 +4,11 @@ import ./rhythm { Rhythm, Setting }
 
 // Beats are added bare at the end, or cut from the end.
 pub fn with_beats(rhythm: Rhythm, beats: Beats) -> Rhythm {
+  claim result.bar == Bar { ..rhythm.bar, beats }
+  claim every place, setting in result.tables {
+    setting == if place < rhythm.tables.size { rhythm.tables[place] } else { none }
+  }
+
   new_bar = Bar { ..rhythm.bar, beats }
   tables = List.filled_by(new_bar.table_count(), place => if place < rhythm.tables.size {
     rhythm.tables[place]
@@ -29,8 +34,17 @@ pub fn with_tables_per_beat(rhythm: Rhythm, to: TablesPerBeat) -> Rhythm {
 // A change in the number of tables to a beat. Below, tables are counted from the start of theirs.
 data Move { from: TablesPerBeat, to: TablesPerBeat }
 
-// Halfway between two tables, this gives the later.
-fn Move.landing(self, origin: Int) -> Int { min((2 * origin * @to + @from) / (2 * @from), @to - 1) }
+fn Move.landing(self, origin: Int) -> Int {
+  require 0 <= origin < @from
+
+  // It's in the same beat, where no table is nearer, and no later one is as near.
+  spec gap = (origin * @to - result * @from).abs()
+  claim 0 <= result < @to
+  claim every other in 0..result { gap <= (origin * @to - other * @from).abs() }
+  claim every other in result + 1..@to { gap < (origin * @to - other * @from).abs() }
+
+  min((2 * origin * @to + @from) / (2 * @from), @to - 1)
+}
 
 // A whole beat is `from × to` long.
 fn Move.distance(self, origin: Int) -> Int { (origin * @to - @landing(origin) * @from).abs() }
@@ -38,8 +52,26 @@ fn Move.distance(self, origin: Int) -> Int { (origin * @to - @landing(origin) * 
 // Of the pieces that land on a table, the strongest stays, then the one that moved least, then the
 // earliest.
 fn survivor(beat: [Setting?], move: Move, target: Int) -> Setting? {
+  require beat.size == move.from
+
+  // No piece is made up, and none gives way to a weaker one or to a bare table.
+  claim result is none
+    or any origin, found in beat { move.landing(origin) == target and found == result }
+  claim every origin, found in beat {
+    if found is some(setting) and move.landing(origin) == target {
+      result is some(kept) and kept.accent.strength >= setting.accent.strength
+    }
+  }
+
   var best: Setting? = none, best_merit = (0, 0)
   for origin, found in beat {
+    invariant best_merit.0 == (best?.accent.strength else 0)
+    invariant best is none
+      or any done in 0..origin { move.landing(done) == target and beat[done] == best }
+    invariant every done in 0..origin {
+      move.landing(done) != target or best_merit.0 >= (beat[done]?.accent.strength else 0)
+    }
+
     setting = found else continue
     merit = (setting.accent.strength, -move.distance(origin))
     if move.landing(origin) == target and merit > best_merit {

@@ -81,6 +81,25 @@ pub proof fn weak_accents_go_first(
   claim if is_kept(rhythm, weak, less_room) { is_kept(rhythm, strong, room) }
 }
 
+// Table 1 is in group 0. Then come the other beats, the tables halfway through one, and the rest.
+spec fn group_of(bar: Bar, place: Place) -> Int {
+  if place == 0 { return 0 }
+  if place % bar.tables_per_beat == 0 { return 1 }
+  if 2 * (place % bar.tables_per_beat) == bar.tables_per_beat { 2 } else { 3 }
+}
+
+pub proof fn equal_accents_go_by_group(rhythm: Rhythm, first: Place, later: Place, room: Int) {
+  require first < rhythm.tables.size, later < rhythm.tables.size
+  require rhythm.tables[first] is some(a)
+    and rhythm.tables[later] is some(b)
+    and a.accent == b.accent
+  require group_of(rhythm.bar, first) < group_of(rhythm.bar, later)
+
+  claim if is_kept(rhythm, later, room) { is_kept(rhythm, first, room) }
+
+  prove weight_in_bar(rhythm.bar, first) > weight_in_bar(rhythm.bar, later)
+}
+
 pub proof fn a_roomy_layer_keeps_everything(rhythm: Rhythm, place: Place, room: Int) {
   require place < rhythm.tables.size, room >= rhythm.piece_count()
 
