@@ -118,7 +118,6 @@ pub proof fn each_layer_takes_the_next_ones_place(
   claim layer.position(gearing, later) == layer.ahead().position(gearing, tick)
 
   division_is_unique(later, gearing.ticks(), tick / gearing.ticks() + 1, tick % gearing.ticks())
-  prove layer.ring_at(gearing, later) == layer.ahead().ring_at(gearing, tick)
 }
 
 // Two ticks are the same instant if they're as many doublings from the start. Whatever the two
@@ -145,9 +144,6 @@ pub proof fn the_bar_never_changes_the_turning(
     other_tick / other.ticks(),
     other_tick % other.ticks() * one.ticks(),
   )
-  prove tick / one.ticks() == other_tick / other.ticks()
   prove tick % one.ticks() * other.bar.table_count()
-      == other_tick % other.ticks() * one.bar.table_count() by {
-    cases one.pace
-  }
+    == other_tick % other.ticks() * one.bar.table_count()
 }

@@ -66,11 +66,6 @@ fn survivor(beat: [Setting?], move: Move, target: Int) -> Setting? {
   var best: Setting? = none, best_merit = (0, 0)
   for origin, found in beat {
     invariant best_merit.0 == (best?.accent.strength else 0)
-    invariant best is none
-      or any done in 0..origin { move.landing(done) == target and beat[done] == best }
-    invariant every done in 0..origin {
-      move.landing(done) != target or best_merit.0 >= (beat[done]?.accent.strength else 0)
-    }
 
     setting = found else continue
     merit = (setting.accent.strength, -move.distance(origin))

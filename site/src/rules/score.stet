@@ -100,8 +100,6 @@ proof fn notches_agree_with_mileage(gearing: Gearing, notches: Int) {
   spec into_turn = mileage % tables * notches_per_table + notches % notches_per_table
   claim notches / notches_per_turn(gearing) == mileage / tables
   claim notches % notches_per_turn(gearing) == into_turn
-
-  division_is_unique(notches, notches_per_turn(gearing), mileage / tables, into_turn)
 }
 
 // The same holds of what's played: once a piece has passed the spoon in silence, its layer strikes
@@ -122,7 +120,6 @@ pub proof fn nothing_weaker_is_struck(
   }
 
   notches_agree_with_mileage(tune.gearing(), layer.position(tune.gearing(), tick))
-  notches_agree_with_mileage(tune.gearing(), layer.position(tune.gearing(), other_tick))
   nothing_weaker_follows_a_skip(
     tune,
     layer.position(tune.gearing(), tick) / notches_per_table,
@@ -142,7 +139,6 @@ pub proof fn every_piece_is_struck(tune: Tune, layer: Layer, tick: Size, place: 
   mileage = layer.position(tune.gearing(), tick) / notches_per_table
   room = thinning.capacity(tune.limit, tune.gearing(), mileage)
   notches_agree_with_mileage(tune.gearing(), layer.position(tune.gearing(), tick))
-  quotient_bound(mileage, tune.table_count(), 2 * tune.pace.turns())
   prove room >= if tune.limit >= 5 { 28 } else { 17 }
   thinning.a_roomy_layer_keeps_everything(tune.rhythm, place, room)
 }

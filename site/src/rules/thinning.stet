@@ -122,7 +122,6 @@ pub proof fn the_room_meets_the_limit(
   claim if hits >= room { (hits + 1) * (start + tables) * 6960 > allowed * tables }
 
   spec turns = start / tables + 1
-  prove start + tables == turns * tables
   prove if hits <= room { hits * turns * 6932 <= allowed }
   prove if hits >= room { (hits + 1) * turns * 6960 > allowed }
 }
