@@ -128,7 +128,9 @@ fn change_bar(rebar: fn(Rhythm) -> Rhythm) {
   })
 
   if lost == 1 { toasts.show("1 piece came off. Undo brings it back.") }
-  if lost > 1 { toasts.show("{lost} pieces came off. Undo brings them back.") }
+  if lost > 1 {
+    toasts.show("{lost} pieces came off. Undo brings them back.")
+  }
 }
 
 pub fn set_beats(beats: Beats) { change_bar(it => rebarring.with_beats(it, beats)) }

@@ -71,7 +71,9 @@ view LayerButton(layer: Layer) {
     on.click={hear(:alone(layer))}
   >
     <b>{layer.label}</b>
-    <span class="tempo">"{timing.beats_per_minute(editor.tune.rhythm.bar, @age).to_fixed(0)} bpm"</span>
+    <span class="tempo">
+      "{timing.beats_per_minute(editor.tune.rhythm.bar, @age).to_fixed(0)} bpm"
+    </span>
     <small class="volume">"{(100.0 * @volume).to_fixed(0)}% loud"</small>
     <small class="kept">"{@kept}/{@laid} hits"</small>
   </button>

@@ -26,7 +26,8 @@ pub view LifeChart() {
       <path class="axis" d="M0 0H500"/>
       for age in 1..layer_count {
         <text x={F64(age) * doubling_width} y="4" dy="1em">
-          "{timing.beats_per_minute(editor.tune.rhythm.bar, F64(age)).to_fixed(0)}" <tspan class="unit">" bpm"</tspan>
+          "{timing.beats_per_minute(editor.tune.rhythm.bar, F64(age)).to_fixed(0)}"
+          <tspan class="unit">" bpm"</tspan>
         </text>
       }
       for layer in Layer.all { <Marker layer={layer}/> }

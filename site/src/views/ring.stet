@@ -40,12 +40,7 @@ pub view Ring(layer: Layer) {
     <circle class="rail" r="114.6"/>
     <g class="turntable" transform="rotate(-{@degrees.to_fixed(2)})">
       for place, setting in editor.tune.rhythm.tables key place {
-        <DiningTable
-          bar={@bar}
-          place={place}
-          setting={setting}
-          is_skipped={@skipped.has(place)}
-        />
+        <DiningTable bar={@bar} place={place} setting={setting} is_skipped={@skipped.has(place)}/>
       }
       if player.is_playing and trick.mix.has(layer) {
         for ripple in glance.ripples(editor.tune, @age) key ripple.hit.mileage {
