@@ -119,9 +119,10 @@ These are **only tested**:
   freeze the page.
 - The real speaker. `test/speaker.mjs` records the built page in Chromium, and compares that with
   the loop: sample by sample with the effects taken out, and more loosely with them in. It also
-  checks pauses, stalls, stereo, clipping, the echo, and that the room turns with what the ear
-  hears. The script moves the audio clock itself. On the live clock, it only checks that sound
-  starts, stops and resumes, and that the room stops when the sound is interrupted.
+  checks pauses, stalls, stereo, the echo, and that the room turns with what the ear hears. The
+  script moves the audio clock itself. On the live clock, it only checks that sound starts, stops
+  and resumes, and that the room stops when the sound is interrupted. `test/clipping.mjs` checks
+  that 16 or 28 strong pieces don't clip.
 - That an interruption pauses the page, and loses or doubles no hit. `test/pausing.mjs` suspends
   Chromium's live sound, and stops a stand-in at random moments. No real phone call has been tried.
   It also checks that the room keeps turning with the sound after several presses at once.

@@ -21,7 +21,7 @@ const rush = "p3f1w2f1s3f1t2f1p3f1w2t1s3w1t2f1.frantic.7"
 
 const onePlate = `p3${"--".repeat(15)}.brisk.7`
 const oneSaucer = `s3${"--".repeat(15)}.leisurely.7`
-const longestLoop = `${"p3".repeat(16)}.leisurely.16`
+const longestLoop = `7x4_${"p3".repeat(28)}.leisurely.16`
 
 check("live sound comes out, and a start wakes it after a phone call", rush, async () => {
   const tap = eavesdrop()
@@ -49,6 +49,21 @@ check("stopping and starting at once doubles no note, and cuts none short", rush
 
   bypassEffects()
   const [heard] = await record(6, { 2: stopAndStart, 3: stopAndStart })
+  await expectTheLoop(heard)
+})
+
+const five = "5x3_p3--f1w2--t1s3f1--w2----t2--f1.frantic.7"
+
+check("a five is played as its loop has it, through another bar and back", five, async () => {
+  async function thereAndBack() {
+    for (const beats of [7, 5]) {
+      document.querySelector(`[aria-label="${beats} beats"]`).click()
+      await sleep(0)
+    }
+  }
+
+  bypassEffects()
+  const [heard] = await record(6, { 3: thereAndBack })
   await expectTheLoop(heard)
 })
 
@@ -91,14 +106,6 @@ check("the slowest layer is on the left, and the fastest on the right", rush, as
   expect(balance(2) < 0.8, `Amber's right is ${balance(2)} of its left`)
   expect(balance(5) > 1.25, `Jade's right is ${balance(5)} of its left`)
 })
-
-for (const piece of "pstwf") {
-  check(`sixteen of ${piece}3 don't clip`, `${`${piece}3`.repeat(16)}.frantic.16`, async () => {
-    for (const ear of await record(5)) {
-      expect(0.5 < peak(ear) && peak(ear) < 1, `the peak is ${peak(ear)}`)
-    }
-  })
-}
 
 check("the room turns with what the ear hears, and not with the clock", onePlate, async () => {
   async function look() {
