@@ -10,6 +10,14 @@ It's written in Stet, whose pages are experimental. It has only been tried in Ch
     stet prove --thorough
     stet test --thorough --scripts    # some of the tests need Chromium
 
+## A question for the owner
+
+**Should a weaker piece be allowed to have the "Reserved" card?** A reserved piece is struck in every
+turn, and adds no hit. So in a turn with room for one hit, it would be heard while a stronger piece
+was covered, and SPEC.md says that thinning removes weak accents before strong ones. That rule is
+kept: **a piece can only have the card while no other is stronger.** This goes by the rhythm alone,
+since every rhythm has such turns at a limit of 3, and Undo leaves the limit alone.
+
 ## Using it
 
 - **Start the room**, or press P. If the browser stops the sound, as for a phone call, the page
@@ -17,6 +25,7 @@ It's written in Stet, whose pages are experimental. It has only been tried in Ch
 - **Set the tables.** Pick a piece and press a table, in the panel or in the room. Each further
   press softens its accent, until it's gone. There are ready-made rhythms too, and Undo.
 - **Choose the bar** above the tables, for a waltz, a shuffle, a five or a seven.
+- **Reserve a table,** so that its piece never gets a cover. Pick the card, and press the table.
 - **Reveal the trick**, or press R, to hear one layer at a time and see where each is in its life.
   A layer that's alone is held at 35% volume or more, so that you can hear it start again, and its
   button gives that volume. The other buttons and the chart give the volumes among the five. Its
@@ -36,6 +45,8 @@ Your tune is saved in your browser, with Undo's and Redo's steps, and they're th
 - A friend's link only replaces your tune once you change that link's tables, and the page says so.
   Until then, Redo is off, and Undo goes back to your own tune, with your own pace and limit. Redo
   then gives their rhythm, followed by any steps that it already had.
+- **Reload any tab that's still running an older page.** It can't read newer tunes, such as one with
+  a card, and a change made there would save over that tune and its steps.
 
 ## The bar
 
@@ -48,10 +59,11 @@ rings for as long in any bar. In the room, each beat begins on a rug, and table 
   the later of two. Where pieces meet, the strongest stays, then the one that moved least, then the
   earliest. The page says how many came off.
 - The bar is part of the rhythm, so each change to it is one Undo step, and is saved and shared. In
-  a link it comes first, as in `?tune=3x2_w3--w3--w3--.brisk.7`. A rhythm that names no bar has 4
+  a link it leads the tables, as in `?tune=3x2_w3--w3--w3--.brisk.7`. A rhythm that names no bar has 4
   beats of 4, and those are still written that way.
 - Ready-made rhythms bring their own bars. Clear all and Surprise me keep yours. A surprise has a
-  strong plate on table 1, and plates and saucers only on beats.
+  strong plate on table 1, and plates and saucers only on beats. The buttons keep still while you
+  try one after another.
 
 **Among equal accents, thinning keeps tables in this order.** The beats last longest, as below.
 
@@ -67,6 +79,30 @@ rings for as long in any bar. In the room, each beat begins on a rug, and table 
 Then come the tables that are halfway through a beat, then those that end a beat of 3 or 4, and then
 those that are second in one. Within each of these, a table goes by the beat that it leads into. So
 3 beats of 3 has the order 1, 7, 4, then 9, 6, 3, and then 8, 5, 2.
+
+## The card
+
+There's one "Reserved" card, in the tray beside the pieces. With it in hand, press a table to place
+it or move it there, and press the reserved table to take it off. It shows in the panel and on every
+ring, and a screen reader says which table has it.
+
+- **A reserved piece is struck in every turn of every layer.** In a turn where it would have been
+  covered, it takes the place of the piece that was next to go, even table 1's. So each turn has as
+  many hits as without the card. The reveal, the chart, the covers and the loop all follow it.
+- **A table can't be reserved if it's bare, or if another has a stronger accent.** The page says
+  why, and the card stays where it was.
+- It goes when its piece comes off or another kind replaces it, and with Clear all, Surprise me or a
+  ready-made rhythm.
+- It also goes when a press leaves another piece stronger than its own, and the page says so. That's
+  when you soften the reserved piece below another, or lay a new one, which starts strong, while the
+  reserved one isn't. One Undo takes back the press, and returns the card.
+- It follows its piece into a new bar. It gives no advantage where pieces meet, and if its piece
+  comes off there, it doesn't pass to the one that stays.
+- It's part of the rhythm, so it's saved and shared. Placing, moving or removing it is one Undo
+  step, and counts as changing a friend's tables. A ready-made rhythm's button isn't lit while
+  there's a card, since pressing it takes the card off.
+- In a link it comes first, as in `?tune=r3_3x2_w3--w3--w3--.brisk.7` for table 3. A link, a save or
+  a step that names no card has none. One that puts it where it can't be counts as damaged.
 
 ## The rules
 
