@@ -1,7 +1,8 @@
 // A rhythm as text. Each table is a piece's letter and an accent's strength, or two dashes if it's
 // bare, so a rhythm may begin "p3--w1--". The bar comes before that, as "3x2_" for 3 beats of 2.
-// It's left out for 4 beats of 4, which is all that older links and saves could hold.
-import ./bar { Bar, Beats, TablesPerBeat, common_time }
+// It's left out for 4 beats of 4, which is all that older links and saves could hold. A card
+// comes before both, as "r11_" for table 11.
+import ./bar { Bar, Beats, Place, TablesPerBeat, common_time }
 import ./rhythm { Accent, Piece, Rhythm, Setting }
 
 const bare_table = "--"
@@ -16,7 +17,8 @@ pub fn write(rhythm: Rhythm) -> Text {
   tables = rhythm.tables
     .map(found => if found is some(setting) { write_setting(setting) } else { Text(bare_table) })
     .join("")
-  if rhythm.bar == common_time { tables } else { "{write_bar(rhythm.bar)}_{tables}" }
+  laid = if rhythm.bar == common_time { tables } else { "{write_bar(rhythm.bar)}_{tables}" }
+  if rhythm.reserved is some(place) { "r{place + 1}_{laid}" } else { laid }
 }
 
 fn parse_setting(code: [u8]) -> Setting? {
@@ -49,9 +51,18 @@ fn parse_tables(bar: Bar, text: Str) -> Rhythm? {
   Rhythm { bar, tables }
 }
 
-pub fn parse(text: Str) -> Rhythm? {
+fn parse_without_card(text: Str) -> Rhythm? {
   (named_bar, some(tables)) = text.cut('_') else return parse_tables(common_time, text)
   parse_tables(try parse_bar(named_bar), tables)
+}
+
+pub fn parse(text: Str) -> Rhythm? {
+  after_mark = text.strip_prefix("r") else return parse_without_card(text)
+  (written_number, some(laid)) = after_mark.cut('_') else return none
+  number = try Size.of(try written_number.to_int())
+  var rhythm = try parse_without_card(laid)
+  if rhythm.reserve(try Place.of(number - 1)) is not none { return none }
+  rhythm
 }
 
 // This is for rhythms that are written in the source.

@@ -1,4 +1,8 @@
-test "every rhythm reads back" (rhythm: Rhythm) { expect parse(write(rhythm)) == rhythm }
+import ./cards { with_each_card }
+
+test "every rhythm reads back" (rhythm: Rhythm) {
+  for carded in with_each_card(rhythm) { expect parse(write(carded)) == carded }
+}
 
 test "the letters and digits name pieces and accents" {
   rhythm = known("p3--w1-- -------- -------- ------f2")
@@ -30,4 +34,16 @@ test "a bar is refused if it's impossible, or doesn't fit its tables" {
 
 test "a bar that can't be read isn't taken for 4 beats of 4" {
   expect parse(each("_", "4_", "4x_", "x4_", "4x4x4_", "4x4__", "4x4") + "--".repeat(16)) is none
+}
+
+test "a card's table comes before the bar, and with none named there's no card" {
+  expect known("r3_3x2_p3-- w3-- ----").reserved == 2
+  expect known("r16_{"w1".repeat(16)}").reserved == 15
+  expect known("w1".repeat(16)).reserved is none
+}
+
+test "a card is refused if it can't be read, or can't be on that table" {
+  card = each("r", "r_", "r1", "rx_", "r0_", "r-1_", "r2_", "r4_", "r5_", "r29_", "r1_r3_")
+  expect parse("{card}2x2_p3--w3f2") is none
+  expect parse("r{Int.min_value()}_2x2_p3--w3f2") is none
 }

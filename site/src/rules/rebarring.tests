@@ -1,3 +1,4 @@
+import ./cards { with_each_card }
 import ./notation { known, write }
 
 // A bare beat follows this one, to catch any piece that leaves its own.
@@ -27,6 +28,13 @@ test "beats are added bare at the end, and cut from the end" {
   expect with_beats(waltz, 2) == known("2x2_p3-- w2--")
 }
 
+test "the card follows its own piece, and doesn't pass to a twin that takes its table" {
+  expect with_tables_per_beat(known("r8_2x4_-------- ----w3w3"), 3) == known("r6_2x3_------ ----w3")
+  expect with_tables_per_beat(known("r7_2x4_-------- ----w3w3"), 3).reserved is none
+  expect with_beats(known("r4_3x2_---- --w3 w3--"), 2).reserved == 3
+  expect with_beats(known("r5_3x2_---- --w3 w3--"), 2).reserved is none
+}
+
 test "a larger bar and back again gives the same rhythm" (rhythm: Rhythm) {
   for beats in rhythm.bar.beats..=7 {
     expect with_beats(with_beats(rhythm, beats), rhythm.bar.beats) == rhythm
@@ -38,7 +46,7 @@ test "a larger bar and back again gives the same rhythm" (rhythm: Rhythm) {
   }
 }
 
-test "pieces move as a plain model says" (rhythm: Rhythm, to: TablesPerBeat) {
+fn modeled_move(rhythm: Rhythm, to: TablesPerBeat) -> Rhythm {
   // Times are in twelfths of a beat.
   from = rhythm.bar.tables_per_beat
   var moves = List<(Int, Int, Int, Int)>()
@@ -52,8 +60,16 @@ test "pieces move as a plain model says" (rhythm: Rhythm, to: TablesPerBeat) {
 
   var expected = Rhythm.bare(Bar { beats: rhythm.bar.beats, tables_per_beat: to })
   for (_, _, origin, target) in moves.sorted() {
-    if expected.tables[target] is none { expected.tables[target] = rhythm.tables[origin] }
+    if expected.tables[target] is not none { continue }
+    expected.tables[target] = rhythm.tables[origin]
+    if rhythm.reserved == origin { expected.reserved = target }
   }
 
-  expect with_tables_per_beat(rhythm, to) == expected
+  expected
+}
+
+test "pieces and the card move as a plain model says" (rhythm: Rhythm, to: TablesPerBeat) {
+  for carded in with_each_card(rhythm) {
+    expect with_tables_per_beat(carded, to) == modeled_move(carded, to)
+  }
 }

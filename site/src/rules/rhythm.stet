@@ -1,4 +1,4 @@
-// A rhythm is a bar, and what stands on each of its tables.
+// A rhythm is a bar, what stands on each of its tables, and which one has the "Reserved" card.
 import ./bar { Bar, Place }
 
 pub table Piece | label: Str {
@@ -20,13 +20,40 @@ claim Accent.soft.strength < Accent.medium.strength < Accent.strong.strength
 
 pub data Setting { piece: Piece, accent: Accent }
 
-pub data Rhythm { bar: Bar, tables: List<Setting?> } where tables.size == bar.table_count()
+pub data Rhythm { bar: Bar, tables: List<Setting?>, reserved: Place? = none }
+  where tables.size == bar.table_count() and may_have_card(tables, reserved)
+
+// Why a table can't be reserved.
+pub type Refusal = bare | outranked
+
+// A reserved piece outlasts all the others. If one of those were stronger, it would be thinned out
+// before a weaker one.
+fn refusal(tables: [Setting?], place: Place) -> Refusal? {
+  some(some(own)) = tables.get(place) else return :bare
+  if tables.any(other => (other?.accent.strength else 0) > own.accent.strength) {
+    return :outranked
+  }
+
+  none
+}
+
+fn may_have_card(tables: [Setting?], card: Place?) -> Bool {
+  place = card else return true
+  refusal(tables, place) is none
+}
 
 pub fn Rhythm.bare(bar: Bar) -> Rhythm {
   Rhythm { bar, tables: List.filled(bar.table_count(), none) }
 }
 
 pub fn Rhythm.piece_count(self) -> Int { @tables.count(setting => setting is not none) }
+
+// Moves the card to a table, or says why not.
+pub fn Rhythm.reserve(edit self, place: Place) -> Refusal? {
+  if refusal(@tables, place) is some(why) { return why }
+  @reserved = place
+  none
+}
 
 // Presses a table with a piece in hand, or with none to clear it.
 pub fn Rhythm.press(edit self, place: Place, in_hand: Piece?) {
@@ -42,7 +69,13 @@ pub fn Rhythm.press(edit self, place: Place, in_hand: Piece?) {
     == (in_hand is none
       or (old @tables[place]) is some(was) and in_hand == was.piece and was.accent == :soft)
 
-  @tables[place] = after_press(@tables[place], in_hand)
+  card = @reserved.take()
+  after = after_press(@tables[place], in_hand)
+  is_same_piece = after?.piece == @tables[place]?.piece
+  @tables[place] = after
+
+  // The card goes back to its own piece, unless another is now stronger.
+  if card is some(held) and (held != place or is_same_piece) { _ = @reserve(held) }
 }
 
 // A new piece starts strong, and each further press weakens it until it's gone.

@@ -1,3 +1,5 @@
+import ./cards { with_each_card }
+
 test "every tune reads back" (tune: Tune) { expect parse(write(tune)) == tune }
 
 test "a pace or a limit that the page doesn't offer is refused" {
@@ -6,6 +8,8 @@ test "a pace or a limit that the page doesn't offer is refused" {
 }
 
 test "a tune that's cut short anywhere is refused" (tune: Tune) {
-  written = write(tune)
-  for size in 0..written.size { expect parse(written.first_bytes(size)) is none }
+  for rhythm in with_each_card(tune.rhythm) {
+    written = write(Tune { ..tune, rhythm })
+    for size in 0..written.size { expect parse(written.first_bytes(size)) is none }
+  }
 }
