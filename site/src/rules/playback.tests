@@ -1,5 +1,6 @@
 import math { pi }
 import ./bar { Bar, common_time }
+import ./cards { with_each_card }
 import ./layers { Pace }
 import ./menu { Dish }
 import ./notation
@@ -66,7 +67,13 @@ fn modeled_ring(tune: Tune, ring: Int, least_volume: F64) -> List<Cue> {
   var cues = List<Cue>()
   for turn in start..2 * start by 16 {
     room = tune.limit * seconds * 23 / (turn + 16)
-    for (place, level) in strongest_first[..min(room, strongest_first.size)] {
+    var struck = copy strongest_first[..min(room, strongest_first.size)]
+
+    // A reserved piece that would have been covered replaces the one that was next to go.
+    reserved = strongest_first.first_where(entry => tune.rhythm.reserved == entry.0)
+    if reserved is some(entry) and not struck.has(entry) { struck[struck.size - 1] = entry }
+
+    for (place, level) in struck {
       setting = tune.rhythm.tables[place] else panic("only pieces are listed")
       reached = F64(turn) + 16.0 * F64(place) / F64(tune.rhythm.tables.size)
       part = (reached / F64(start)).log2()
@@ -115,6 +122,16 @@ test "the menu is played as a plain model says, at every pace and limit" {
   for pace in Pace.all {
     for limit in 3..=16 {
       expect_as_modeled(Tune { ..tune, pace, limit }, :together, 0)
+    }
+  }
+}
+
+test "the menu is played as a plain model says, wherever the card is" {
+  for rhythm in with_each_card(Dish.all[each(0..Dish.all.size)].rhythm()) {
+    for pace in Pace.all {
+      for limit in [3, 7, 16] {
+        expect_as_modeled(Tune { rhythm, pace, limit }, :together, 0)
+      }
     }
   }
 }

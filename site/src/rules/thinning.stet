@@ -42,12 +42,15 @@ pub fn capacity(limit: HitLimit, gearing: Gearing, mileage: Mileage) -> Int {
   limit * turn_time_factor * gearing.pace.seconds / (16 * turns_by_end)
 }
 
+// A reserved piece goes last of all. So where it would have been dropped, the piece that was next
+// to go is dropped instead.
 fn priority(rhythm: Rhythm, place: Place) -> Int {
   require place < rhythm.tables.size
 
   claim never panics
 
   setting = rhythm.tables[place] else return 0
+  if rhythm.reserved == place { return 4 * most_tables }
   setting.accent.strength * most_tables + weight_in_bar(rhythm.bar, place)
 }
 
@@ -93,7 +96,7 @@ pub proof fn equal_accents_go_by_group(rhythm: Rhythm, first: Place, later: Plac
   require rhythm.tables[first] is some(a)
     and rhythm.tables[later] is some(b)
     and a.accent == b.accent
-  require group_of(rhythm.bar, first) < group_of(rhythm.bar, later)
+  require group_of(rhythm.bar, first) < group_of(rhythm.bar, later), rhythm.reserved != later
 
   claim if is_kept(rhythm, later, room) { is_kept(rhythm, first, room) }
 

@@ -1,3 +1,4 @@
+import ./cards { with_each_card }
 import ./notation
 
 fn kept(rhythm: Rhythm, room: Int) -> List<Int> {
@@ -8,6 +9,13 @@ test "a strong offbeat outlasts a soft downbeat" {
   rhythm = notation.known("p1w3---- s2------ -------- --------")
   expect kept(rhythm, 3) == [0, 1, 4]
   expect kept(rhythm, 2) == [1, 4]
+  expect kept(rhythm, 1) == [1]
+}
+
+test "a reserved piece takes the place of the one that was next to go, even table 1" {
+  rhythm = notation.known("r2_{"w2".repeat(16)}")
+  expect kept(rhythm, 4) == [0, 1, 8, 12]
+  expect kept(rhythm, 2) == [0, 1]
   expect kept(rhythm, 1) == [1]
 }
 
@@ -42,8 +50,10 @@ test "however many beats are left, no gap between them is twice what an even one
 }
 
 test "a layer keeps as many pieces as it has room for" (rhythm: Rhythm) {
-  for room in 0..=rhythm.tables.size {
-    expect kept(rhythm, room).size == min(room, rhythm.piece_count())
+  for carded in with_each_card(rhythm) {
+    for room in 0..=rhythm.tables.size {
+      expect kept(carded, room).size == min(room, rhythm.piece_count())
+    }
   }
 }
 
