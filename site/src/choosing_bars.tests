@@ -91,7 +91,7 @@ fn link_to_one_glass(beats: Int, tables_per_beat: Int) -> Text {
   "/?{link.cut('?').1 else panic("the link has no tune")}"
 }
 
-fn open_over_havana(link: Str) -> BrowserTab {
+pub fn open_over_havana(link: Str) -> BrowserTab {
   friend = open_tab("/", browser: "phone")
   friend.click("Havana")
   friend.visit(link)

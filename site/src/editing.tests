@@ -6,7 +6,7 @@ import ./state/speaker { Speaker }
 
 with test_tabs, Speaker, Ear = FakeSpeaker()
 
-fn table_button(number: Int) -> Text { css(".tables [data-table='{number}']") }
+pub fn table_button(number: Int) -> Text { css(".tables [data-table='{number}']") }
 
 pub fn laid_tables(tab: BrowserTab) -> List<Text> {
   names =

@@ -15,7 +15,7 @@ test "at any width, the small labels stand apart, and the chart's can be read" {
   set_time_limit(120s)
   tab = open_tab(each("/", "/?tune=7x4_{"w3".repeat(28)}.brisk.16"))
   tab.click("Reveal the trick")
-  for width in [320, 344, 360, 375, 390, 414, 480, 1280] {
+  for width in [320, 344, 360, 375, 390, 414, 479, 480, 1280] {
     tab.resize(width, 640)
     for labels in [".tray span", ".tempo", ".kept", "figure text"] {
       expect_apart(tab.bounding_boxes(css(labels)))
@@ -67,6 +67,14 @@ test "in every bar, a table in the room keeps to its own slice of the ring, chai
       }
     }
   }
+}
+
+test "on a small phone, the card can be seen in the panel and on every ring, even among 28" {
+  set_time_limit(120s)
+  tab = open_tab("/?tune=r1_7x4_{"w3".repeat(28)}.brisk.7")
+  tab.resize(320, 640)
+  rims = tab.bounding_boxes(css(":is(.tables, .ring) .rim"))
+  expect rims.size == 6 and rims.all(rim => rim.width >= 9.0)
 }
 
 test "the first screen says what the covers are, next to the room" {

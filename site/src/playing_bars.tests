@@ -70,7 +70,7 @@ test "a waltz's chime is drawn round the table that was just struck" {
 
 const all_tables = List.filled_by(28, place => place + 1)
 
-fn tables_with(tab: BrowserTab, layer: Str, part: Str) -> List<Int> {
+pub fn tables_with(tab: BrowserTab, layer: Str, part: Str) -> List<Int> {
   all_tables.filter(
     number => tab.count(css("[data-layer={layer}] [data-table='{number}'] {part}")) == 1
   )

@@ -6,7 +6,7 @@ import ../rules/bar { Beats, Place, TablesPerBeat }
 import ../rules/layers { Pace }
 import ../rules/menu { Dish }
 import ../rules/rebarring
-import ../rules/rhythm { Piece, Rhythm }
+import ../rules/rhythm { Piece, Refusal, Rhythm }
 import ../rules/score { Tune }
 import ../rules/steps { Steps }
 import ../rules/thinning { HitLimit }
@@ -107,7 +107,35 @@ fn change(make_change: fn(edit Tune)) {
 
 // A frozen tab may still show a table that another tab has taken away.
 pub fn press(place: Place, in_hand: Piece?) {
-  change(it => if place < it.rhythm.tables.size { it.rhythm.press(place, in_hand) })
+  change(it => if place < it.rhythm.tables.size {
+    before = copy it.rhythm
+    it.rhythm.press(place, in_hand)
+    tell_if_outranked(before, it.rhythm)
+  })
+}
+
+// It's plain why the card has gone when its piece has gone too, and not otherwise.
+fn tell_if_outranked(before: Rhythm, after: Rhythm) {
+  held = before.reserved else return
+  if after.reserved is none and after.tables[held]?.piece == before.tables[held]?.piece {
+    toasts.show(
+      "The card came off table {held + 1}, since another piece is now stronger. Undo brings it back."
+    )
+  }
+}
+
+// Moves the card to a table, or takes it off if it's there already.
+pub fn toggle_card(place: Place) {
+  change(it => if it.rhythm.reserved == place {
+    it.rhythm.reserved = none
+  } else if it.rhythm.reserve(place) is some(why) {
+    toasts.show("Table {place + 1} can't be reserved, {excuse(why)}", kind: :warning)
+  })
+}
+
+table excuse(why: Refusal) -> Str {
+  :bare      => "since it's bare. Lay a piece on it first."
+  :outranked => "since another piece is stronger, and weak accents are always covered first."
 }
 
 pub fn clear() { change(it => it.rhythm = Rhythm.bare(it.rhythm.bar)) }

@@ -18,7 +18,8 @@ pub view About() {
       <p>"One turn is one bar. Each beat begins on a rug, and table 1's is gold."</p>
       <p>
         "When a ring gets crowded, the waiters put covers on its softest pieces. The others are "
-        "struck just when they would have been."
+        "struck just when they would have been. The piece with the red “Reserved” card is never "
+        "covered. It can be any piece, so long as no other is stronger."
       </p>
       <shortcuts.Sheet commands={keys.commands}/>
       <footer><button on.click={@is_open = false}>"Close"</button></footer>

@@ -10,7 +10,7 @@ import ../state/editor
 import ../state/hand
 import ../state/player
 import ../state/trick
-import ./tableware { Cloche, TableTop }
+import ./tableware { Card, Cloche, TableTop }
 
 // A ring is drawn with a radius of 100, and scaled. At first it's just out of sight.
 const first_scale = 5.0
@@ -40,7 +40,13 @@ pub view Ring(layer: Layer) {
     <circle class="rail" r="114.6"/>
     <g class="turntable" transform="rotate(-{@degrees.to_fixed(2)})">
       for place, setting in editor.tune.rhythm.tables key place {
-        <DiningTable bar={@bar} place={place} setting={setting} is_skipped={@skipped.has(place)}/>
+        <DiningTable
+          bar={@bar}
+          place={place}
+          setting={setting}
+          is_skipped={@skipped.has(place)}
+          is_reserved={editor.tune.rhythm.reserved == place}
+        />
       }
       if player.is_playing and trick.mix.has(layer) {
         for ripple in glance.ripples(editor.tune, @age) key ripple.hit.mileage {
@@ -73,15 +79,17 @@ fn brightness(volume: F64) -> F64 { min((2.0 * volume).sqrt(), 1.0) }
 // With more tables than this, they all shrink, to keep their chairs apart.
 const most_at_full_size = 18.0
 
+fn shrinkage(bar: Bar) -> F64 { min(most_at_full_size / F64(bar.table_count()), 1.0) }
+
 fn table_transform(bar: Bar, place: Place) -> Text {
   count = F64(bar.table_count())
-  scale = 0.23 * min(most_at_full_size / count, 1.0)
+  scale = 0.23 * shrinkage(bar)
   "rotate({360.0 * F64(place) / count}) translate(0 -100) scale({scale})"
 }
 
 // A moving table has gone before a click ends, and a pointerdown would take a finger's scroll for a
 // press. A mousedown comes at once for a mouse, and only after a tap for a finger.
-view DiningTable(bar: Bar, place: Place, setting: Setting?, is_skipped: Bool) {
+view DiningTable(bar: Bar, place: Place, setting: Setting?, is_skipped: Bool, is_reserved: Bool) {
   <g
     class="dining-table"
     data-table={place + 1}
@@ -93,6 +101,9 @@ view DiningTable(bar: Bar, place: Place, setting: Setting?, is_skipped: Bool) {
     }
     <path class="chairs" d="M-59-15q-7 19 2 38M59-15q7 19-2 38"/>
     if is_skipped { <Cloche/> } else { <TableTop setting={setting}/> }
+
+    // The card doesn't shrink with the tables, or a phone would lose it on the inner rings.
+    if is_reserved { <g transform="scale({1.0 / shrinkage(bar)})"><Card/></g> }
   </g>
 }
 

@@ -1,4 +1,4 @@
-.tray { display: grid; grid-template-columns: repeat(6, 1fr); padding: 0.2rem; border-radius: 12px; background: var(--night) }
+.tray { display: grid; grid-template-columns: repeat(7, auto); padding: 0.2rem; border-radius: 12px; background: var(--night) }
 
 /* The gaps come out of the panel's padding, so each table still has at least an eighth of a row. */
 .tables {
@@ -41,7 +41,7 @@
 .dishes { display: flex; flex-wrap: wrap; gap: 0.35rem }
 .dishes button { flex: 1 1 7.5rem }
 
-@media (width < 26rem) {
-  .tray { grid-template-columns: repeat(3, 1fr) }
+@media (width < 30rem) {
+  .tray { grid-template-columns: repeat(4, auto) }
   .tray button { font-size: 0.75rem }
 }

@@ -6,7 +6,7 @@ import ../rules/rhythm { Piece, Rhythm, Setting }
 import ../state/editor
 import ../state/hand
 import ./bar_picker { BarPicker }
-import ./tableware { TableTop }
+import ./tableware { Card, TableTop }
 
 pub view Tables() {
   <section class="panel" aria-labelledby="tables-title">
@@ -18,10 +18,19 @@ pub view Tables() {
     <BarPicker/>
     <TablesByBeat rhythm={editor.tune.rhythm}/>
     <p class="hint">
-      if hand.holding is some(piece) {
-        "Press a table to lay a {piece.label.lower_ascii()}. Press again to soften it, until it's gone."
+      match hand.holding {
+        :piece(
+          piece
+        ) => "Press a table to lay a {piece.label.lower_ascii()}. Press again to soften it, until it's gone."
+        :nothing => "Press a table to clear it."
+        :card => "Press a table to keep its piece uncovered. Press again to take the card off."
+      }
+    </p>
+    <p class="sr-only reservation" role="status">
+      if editor.tune.rhythm.reserved is some(place) {
+        "Table {place + 1} is reserved."
       } else {
-        "Press a table to clear it."
+        "No table is reserved."
       }
     </p>
     <Menu/>
@@ -53,14 +62,27 @@ view History() {
 view Tray() {
   <div class="tray" role="group" aria-label="What to lay">
     for piece in Piece.all {
-      <button class="plain" aria-pressed={hand.holding == piece} on.click={hand.pick_up(piece)}>
+      <button
+        class="plain"
+        aria-pressed={hand.holding == :piece(piece)}
+        on.click={hand.pick_up(:piece(piece))}
+      >
         <Picture setting={Setting { piece, accent: :strong }}/>
         <span>{piece.label}</span>
       </button>
     }
-    <button class="plain" aria-pressed={hand.holding is none} on.click={hand.pick_up(none)}>
+    <button class="plain" aria-pressed={hand.holding == :nothing} on.click={hand.pick_up(:nothing)}>
       <Picture setting={none}/>
       <span>"Nothing"</span>
+    </button>
+    <button
+      class="plain"
+      aria-label="Reserved card"
+      aria-pressed={hand.holding == :card}
+      on.click={hand.pick_up(:card)}
+    >
+      <Picture setting={none} is_reserved={true}/>
+      <span>"Reserved"</span>
     </button>
   </div>
 }
@@ -80,21 +102,27 @@ view TablesByBeat(rhythm: Rhythm) {
     for beat in 0..rhythm.bar.beats {
       <div class="beat" role="group" aria-label="Beat {beat + 1}">
         for place in beat * size..(beat + 1) * size {
-          <TableButton place={place} setting={rhythm.tables[place]}/>
+          <TableButton
+            place={place}
+            setting={rhythm.tables[place]}
+            is_reserved={rhythm.reserved == place}
+          />
         }
       </div>
     }
   </div>
 }
 
-view TableButton(place: Place, setting: Setting?) {
+view TableButton(place: Place, setting: Setting?, is_reserved: Bool) {
+  card = if is_reserved { ", reserved" } else { "" }
+
   <button
     class="plain"
     data-table={place + 1}
-    aria-label="Table {place + 1}: {describe(setting)}"
+    aria-label="Table {place + 1}: {describe(setting)}{card}"
     on.click={hand.press(place)}
   >
-    <Picture setting={setting}/>
+    <Picture setting={setting} is_reserved={is_reserved}/>
     <span>"{place + 1}" <b>{"•".repeat(setting?.accent.strength else 0)}</b></span>
   </button>
 }
@@ -104,8 +132,11 @@ fn describe(setting: Setting?) -> Text {
   "{laid.accent.name} {laid.piece.label.lower_ascii()}"
 }
 
-view Picture(setting: Setting?) {
-  <svg viewBox="-53 -53 106 106" aria-hidden="true"><TableTop setting={setting}/></svg>
+view Picture(setting: Setting?, is_reserved: Bool = false) {
+  <svg viewBox="-53 -53 106 106" aria-hidden="true">
+    <TableTop setting={setting}/>
+    if is_reserved { <Card/> }
+  </svg>
 }
 
 view Menu() {

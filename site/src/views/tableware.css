@@ -8,3 +8,7 @@
 .candle { fill: #ffd48a }
 
 .piece { stroke: #33202b; stroke-width: 2.5; stroke-linecap: round; stroke-linejoin: round }
+
+.reserved { fill: #e3122c; stroke: #fff; stroke-width: 4 }
+.reserved .rim { fill: none; stroke: #ff2740; stroke-width: 14 }
+.reserved path { fill: none; stroke-width: 6; stroke-linecap: round; stroke-linejoin: round }

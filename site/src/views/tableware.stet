@@ -68,3 +68,13 @@ pub view Cloche() {
     />
   </g>
 }
+
+// The "Reserved" card, at a table's near edge. A small ring's is only a few pixels wide, so the
+// table gets a rim to match.
+pub view Card() {
+  <g class="reserved">
+    <circle class="rim" r="46"/>
+    <rect x="-33" y="11" width="66" height="40" rx="5"/>
+    <path d="M-9 43v-24h10a7 7 0 0 1 0 14h-10m10 0l9 10"/>
+  </g>
+}
