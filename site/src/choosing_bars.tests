@@ -129,6 +129,7 @@ test "what was saved or linked before there were bars opens in 4 beats of 4" {
   tab.store(:local, "steps", "1.{house}.{havana}.{toast}")
   tab.visit("/")
   expect choices(tab)[0] == "Havana" and bar_shown(tab) == "4 of 4"
+  expect tab.texts(css(".reservation")) == ["No table is reserved."]
   tab.click("Redo")
   expect choices(tab)[0] == "The toast"
   for _ in 0..2 { tab.click("Undo") }

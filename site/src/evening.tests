@@ -2,6 +2,7 @@
 import random
 import test_tabs { BrowserTab, css, open_tab, wait }
 import ./listening { Ear, FakeSpeaker, expect_same, first_note }
+import ./reserving { reserve }
 import ./rules/bar { Beats, TablesPerBeat }
 import ./rules/layers { Layer, Pace }
 import ./rules/menu { Dish }
@@ -17,6 +18,7 @@ with test_tabs, Speaker, Ear = FakeSpeaker()
 type Step =
   | toggle
   | order(Dish)
+  | card
   | beats(Beats)
   | divide(TablesPerBeat)
   | pace(Pace)
@@ -25,7 +27,7 @@ type Step =
   | all_five
 
 fn random_step(edit rng: random.Rng) -> Step {
-  match rng.below(9) {
+  match rng.below(10) {
     0 => :order(Dish.all[rng.below(Dish.all.size)])
     1 => :pace(Pace.all[rng.below(Pace.all.size)])
     2 => :limit(3 + rng.below(14))
@@ -33,6 +35,7 @@ fn random_step(edit rng: random.Rng) -> Step {
     4 => :all_five
     5 => :beats(2 + rng.below(6))
     6 => :divide(2 + rng.below(3))
+    7 => :card
     else => :toggle
   }
 }
@@ -51,6 +54,13 @@ fn take_step(tab: BrowserTab, edit model: Model, step: Step) {
     :order(dish) => {
       tab.click(dish.label)
       model.tune.rhythm = dish.rhythm()
+    }
+    :card => {
+      // Every dish begins with a strong piece, and the last of those gains most from the card.
+      place = model.tune.rhythm.tables.find_last_where(setting => setting?.accent == :strong)
+        else panic("no piece is strong")
+      reserve(tab, place + 1)
+      model.tune.rhythm.reserved = if model.tune.rhythm.reserved == place { none } else { place }
     }
     :beats(beats) => {
       tab.click("{beats} beats")

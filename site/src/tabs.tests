@@ -2,6 +2,7 @@
 import random
 import test_tabs { BrowserTab, css, open_tab }
 import ./listening { Ear, FakeSpeaker }
+import ./reserving { reserve }
 import ./rules/bar { Bar, Beats, TablesPerBeat }
 import ./rules/layers { Pace }
 import ./rules/menu { Dish }
@@ -20,29 +21,29 @@ const house = Tune { rhythm: Dish.house.rhythm() }
 type Change =
   | order(Dish)
   | press(Size)
+  | card(Size)
   | beats(Beats)
   | divide(TablesPerBeat)
   | pace(Pace)
   | limit(HitLimit)
 
 fn random_change(edit rng: random.Rng) -> Change {
-  match rng.below(6) {
+  match rng.below(8) {
     0 => :order(Dish.all[rng.below(Dish.all.size)])
     1 => :press(rng.below(28))
     2 => :pace(Pace.all[rng.below(Pace.all.size)])
     3 => :beats(2 + rng.below(6))
     4 => :divide(2 + rng.below(3))
+    5 | 6 => :card(rng.below(4) * 4)
     else => :limit(3 + rng.below(14))
   }
 }
 
 fn random_tune(edit rng: random.Rng) -> Tune {
   bar = Bar { beats: 2 + rng.below(6), tables_per_beat: 2 + rng.below(3) }
-  Tune {
-    rhythm: menu.surprise(bar, u32(rng.below(1000))),
-    pace: Pace.all[rng.below(Pace.all.size)],
-    limit: 3 + rng.below(14),
-  }
+  var rhythm = menu.surprise(bar, u32(rng.below(1000)))
+  if rng.below(2) == 0 { rhythm.reserved = 0 }
+  Tune { rhythm, pace: Pace.all[rng.below(Pace.all.size)], limit: 3 + rng.below(14) }
 }
 
 // Makes the change both in the tab and in `tune`.
@@ -56,6 +57,17 @@ fn make(change: Change, tab: BrowserTab, edit tune: Tune) {
       place = count % min(tab.count(css(".tables button")), tune.rhythm.tables.size)
       tab.click(css(".tables [data-table='{place + 1}']"))
       tune.rhythm.press(place, :wine)
+    }
+    :card(count) => {
+      place = count % min(tab.count(css(".tables button")), tune.rhythm.tables.size)
+      reserve(tab, place + 1)
+      tab.click("Wine glass")
+      strengths = tune.rhythm.tables.map(setting => setting?.accent.strength else 0)
+      if tune.rhythm.reserved == place {
+        tune.rhythm.reserved = none
+      } else if strengths[place] > 0 and strengths[place] == strengths.max() {
+        tune.rhythm.reserved = place
+      }
     }
     :beats(beats) => {
       tab.click("{beats} beats")
@@ -122,7 +134,7 @@ test "a friend's tune and your own leave each other alone, until you change its 
   guest = open_tab("/?tune={ticket.write(theirs)}")
   for _ in 0..12 {
     change = random_change(edit rng)
-    if change is :order(_) | :press(_) | :beats(_) | :divide(_) or rng.below(4) == 0 {
+    if change is :order(_) | :press(_) | :card(_) | :beats(_) | :divide(_) or rng.below(4) == 0 {
       make(change, home, edit mine)
     } else {
       make(change, guest, edit theirs)
