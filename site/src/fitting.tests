@@ -1,6 +1,7 @@
 // How the page is laid out, on screens of several sizes.
 import math { pi }
-import test_tabs { BoundingBox, css, open_tab }
+import test_tabs { BoundingBox, BrowserTab, css, open_tab }
+import ./rules/menu { Dish }
 
 with test_tabs
 
@@ -75,6 +76,40 @@ test "on a small phone, the card can be seen in the panel and on every ring, eve
   tab.resize(320, 640)
   rims = tab.bounding_boxes(css(":is(.tables, .ring) .rim"))
   expect rims.size == 6 and rims.all(rim => rim.width >= 9.0)
+}
+
+fn expect_menu_keeps_still(tab: BrowserTab) {
+  for label in Dish.all.reversed().map(dish => Text(dish.label)) + [Text("Surprise me")] {
+    tab.hover(label)
+    before = tab.bounding_boxes(css(".dishes button"))
+    tab.click(label)
+    expect tab.bounding_boxes(css(".dishes button")) == before
+  }
+}
+
+test "the ready-made buttons keep still, from any height of bar and at the foot of the page" {
+  set_time_limit(120s)
+  width = each(320, 700, 1280)
+  tab = open_tab(
+    each("/", "/?tune=2x2_p3------.brisk.7", "/?tune=r1_7x3_{"w3".repeat(21)}.brisk.7")
+  )
+  tab.resize(width, 800)
+  expect_menu_keeps_still(tab)
+
+  // The window's top now cuts through the tables, and a browser may scroll to follow them.
+  tab.resize(width, 520)
+  tab.hover("About")
+  expect_menu_keeps_still(tab)
+}
+
+test "the room that's kept for a tall bar is given up when another bar is chosen" {
+  set_time_limit(120s)
+  tab = open_tab("/")
+  usual = tab.bounding_box(css(".tables")).height
+  for label in ["7 beats", "Havana"] { tab.click(label) }
+  expect tab.bounding_box(css(".tables")).height > usual
+  tab.click("3 beats")
+  expect tab.bounding_box(css(".tables")).height == usual
 }
 
 test "the first screen says what the covers are, next to the room" {

@@ -1,7 +1,7 @@
 // The bar's two numbers. They're buttons, since a slider would cut pieces off on its way past.
 import ../state/editor
 
-pub view BarPicker() {
+pub view BarPicker(on.choose) {
   live bar = editor.tune.rhythm.bar
 
   <div class="bar-picker">
@@ -12,7 +12,10 @@ pub view BarPicker() {
           class="small"
           aria-label="{beats} beats"
           aria-pressed={@bar.beats == beats}
-          on.click={editor.set_beats(beats)}
+          on.click={
+            editor.set_beats(beats)
+            on.choose()
+          }
         >
           "{beats}"
         </button>
@@ -25,7 +28,10 @@ pub view BarPicker() {
           class="small"
           aria-label="{count} tables to a beat"
           aria-pressed={@bar.tables_per_beat == count}
-          on.click={editor.set_tables_per_beat(count)}
+          on.click={
+            editor.set_tables_per_beat(count)
+            on.choose()
+          }
         >
           "{count}"
         </button>

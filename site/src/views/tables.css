@@ -1,11 +1,21 @@
 .tray { display: grid; grid-template-columns: repeat(7, auto); padding: 0.2rem; border-radius: 12px; background: var(--night) }
 
+section { container-type: inline-size }
+
 /* The gaps come out of the panel's padding, so each table still has at least an eighth of a row. */
 .tables {
+  /* A row is at its tallest with six tables. This counts their pictures, numbers and a gap. */
+  --tallest-row: calc(0.88 * min(100cqw / 6, 4.5rem) + 2.1rem);
+
   display: grid;
+  align-content: center;
+  min-height: calc(var(--rows) * var(--tallest-row) - 0.375rem);
   grid-template-columns: repeat(var(--columns), minmax(0, 1fr));
   gap: 0.375rem;
   margin-inline: calc((1 - var(--columns)) * 0.375rem / 2);
+
+  /* Otherwise the page would scroll to follow a table that a new bar has moved. */
+  overflow-anchor: none;
 }
 
 .plain {

@@ -9,14 +9,19 @@ import ./bar_picker { BarPicker }
 import ./tableware { Card, TableTop }
 
 pub view Tables() {
+  // The ready-made buttons are below the tables, so choosing one mustn't change their height. They
+  // always have room for any dish, and keep a taller bar's until a bar is chosen by hand.
+  var rows_kept = rows_for_any_dish
+  live rows = max(@rows_kept, row_count(editor.tune.rhythm.bar))
+
   <section class="panel" aria-labelledby="tables-title">
     <header>
       <h2 id="tables-title">"Set the tables"</h2>
       <History/>
     </header>
     <Tray/>
-    <BarPicker/>
-    <TablesByBeat rhythm={editor.tune.rhythm}/>
+    <BarPicker on.choose={@rows_kept = rows_for_any_dish}/>
+    <TablesByBeat rhythm={editor.tune.rhythm} rows={@rows}/>
     <p class="hint">
       match hand.holding {
         :piece(
@@ -33,7 +38,7 @@ pub view Tables() {
         "No table is reserved."
       }
     </p>
-    <Menu/>
+    <Menu on.choose={@rows_kept = @rows}/>
   </section>
 }
 
@@ -90,15 +95,23 @@ view Tray() {
 const most_tables_in_row = 8
 
 // Whole beats go in as few rows as will hold them, and those are as even as they can be.
-fn beats_in_row(bar: Bar) -> Int {
-  rows = bar.beats.ceil_div(most_tables_in_row / bar.tables_per_beat)
-  bar.beats.ceil_div(rows)
-}
+fn row_count(bar: Bar) -> Int { bar.beats.ceil_div(most_tables_in_row / bar.tables_per_beat) }
 
-view TablesByBeat(rhythm: Rhythm) {
+fn beats_in_row(bar: Bar) -> Int { bar.beats.ceil_div(row_count(bar)) }
+
+const rows_for_any_dish = 2
+
+expect Dish.all.map(dish => row_count(dish.rhythm().bar)).max() == rows_for_any_dish
+
+view TablesByBeat(rhythm: Rhythm, rows: Int) {
   size = rhythm.bar.tables_per_beat
 
-  <div class="tables" style.--columns={beats_in_row(rhythm.bar)} style.--tables-per-beat={size}>
+  <div
+    class="tables"
+    style.--rows={rows}
+    style.--columns={beats_in_row(rhythm.bar)}
+    style.--tables-per-beat={size}
+  >
     for beat in 0..rhythm.bar.beats {
       <div class="beat" role="group" aria-label="Beat {beat + 1}">
         for place in beat * size..(beat + 1) * size {
@@ -139,13 +152,18 @@ view Picture(setting: Setting?, is_reserved: Bool = false) {
   </svg>
 }
 
-view Menu() {
+view Menu(on.choose) {
+  fn order(dish: Dish) {
+    on.choose()
+    editor.serve(dish.rhythm())
+  }
+
   <div class="dishes" role="group" aria-label="Ready-made rhythms">
     for dish in Dish.all {
       <button
         class="small"
         aria-pressed={editor.tune.rhythm == dish.rhythm()}
-        on.click={editor.serve(dish.rhythm())}
+        on.click={order(dish)}
       >
         {dish.label}
       </button>
