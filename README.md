@@ -62,8 +62,9 @@ rings for as long in any bar. In the room, each beat begins on a rug, and table 
   a link it leads the tables, as in `?tune=3x2_w3--w3--w3--.brisk.7`. A rhythm that names no bar has 4
   beats of 4, and those are still written that way.
 - Ready-made rhythms bring their own bars. Clear all and Surprise me keep yours. A surprise has a
-  strong plate on table 1, and plates and saucers only on beats. The buttons keep still while you
-  try one after another.
+  strong plate on table 1, and plates and saucers only on beats.
+- The ready-made buttons keep still while you try one after another. For that, the panel always has
+  room for two rows of tables, and keeps a taller bar's room until you choose a bar by hand.
 
 **Among equal accents, thinning keeps tables in this order.** The beats last longest, as below.
 
@@ -107,8 +108,8 @@ ring, and a screen reader says which table has it.
 ## The rules
 
 The score is worked out in whole-number ticks. These are **proved** of it, for every bar, rhythm,
-pace and limit. The claims are in `layers.stet`, `thinning.stet`, `score.stet` and `playback.stet`,
-in `site/src/rules`.
+card, pace and limit. The claims are in `layers.stet`, `thinning.stet`, `score.stet` and
+`playback.stet`, in `site/src/rules`.
 
 1. **Neighboring layers run at exactly two to one.** At every tick, the faster has turned exactly
    twice as far. No two layers have the same speed, and none stalls or jumps, except the fastest as
@@ -129,25 +130,35 @@ in `site/src/rules`.
 7. **The bar never changes how the room turns.** At any instant that's a tick in two bars, a layer
    has made just as many turns in both. Each turn has a tick for every table, at exactly even steps.
 8. **Among equal accents,** table 1 lasts longest, then the other beats, then the tables halfway
-   through a beat, and then the rest.
+   through a beat, and then the rest. Only a reserved piece goes out of that order.
+9. **A reserved piece is struck in every turn of every layer,** and each turn has as many hits as
+   without the card. The only piece that it ever displaces is the one that was next to go, and only
+   in a turn where it would have been covered.
 
 The score's proofs stop at that list. They're about one tune that's left alone, so a change in the
 middle of a turn starts the rules afresh. They don't rule out a panic. The ranges of numbers, such
-as a table's place, are checked at run time wherever they aren't proved.
+as a table's place, are checked at run time wherever they aren't proved. So is the rule that no piece
+is stronger than the reserved one, on which rule 3 rests.
+
+In `rhythm.stet`, it's **proved** that a table can be reserved just when it's laid and no other is
+stronger, and that a refusal changes nothing. Laying or clearing a table never moves the card, and
+takes it off just when its piece has gone, been replaced or been left weaker than another.
 
 It's also **proved**, in `steps.stet`, that Undo and Redo each move one step and lose no rhythm, and
 that a change keeps the 200 rhythms before it. Saving those steps and sharing them are only tested.
 
 In `rebarring.stet`, it's **proved** that a new number of beats only adds bare tables or cuts them
-from the end. With a new number of tables, it's proved of one beat that each piece lands on the
-nearest, that none is made up, and that none gives way to a weaker one. Choosing between equal
-accents, joining the beats up again and counting what came off are only tested.
+from the end, and keeps the card unless its table is cut. With a new number of tables, it's proved
+of one beat that each piece lands on the nearest, that the one chosen for a table did land there,
+and that none gives way to a weaker one. Choosing between equal accents, laying the chosen pieces in
+the new bar, carrying the card along and counting what came off are only tested.
 
 These are **only tested**:
 
 - Turning ticks into seconds and back, and each note's volume, damping and place in the stereo.
   They're compared with a plain model of Risset's formula, in every bar. So is thinning's order
-  within each group, and that 4 beats of 4 sounds as it did before there were bars.
+  within each group, that 4 beats of 4 sounds as it did before there were bars, and that a tune
+  with no card sounds as it did before there was one.
 - That the page gives those notes to the speaker through pauses, edits, the reveal and a hidden tab
   that wakes once a second. After a stall, hits that can't start on time are dropped and not played
   late. These tests listen through a fake speaker.
@@ -165,7 +176,10 @@ These are **only tested**:
 - The drawings and figures, including that the covers, chimes and chart show what's played, and
   that a lone layer is in view all its life.
 - That the small labels stand apart, and that each bar's tables fit the panel and the ring, on
-  screens from 320 pixels wide.
+  screens from 320 pixels wide. So are the card's size there, and that the ready-made buttons keep
+  still.
+- Placing the card by mouse, touch and keyboard, and what the page says about it. The tests read the
+  names that a screen reader is given, but no real one has been tried.
 - The synthesized sounds, and the surprises.
 - Links and saving, including random changes, Undos and reloads in several tabs and on a friend's
   link. `test/storage.mjs` fills Chromium's real storage.

@@ -9,6 +9,10 @@ pub fn with_beats(rhythm: Rhythm, beats: Beats) -> Rhythm {
     setting == if place < rhythm.tables.size { rhythm.tables[place] } else { none }
   }
 
+  claim every place: Place {
+    (result.reserved == place) == (rhythm.reserved == place and place < result.tables.size)
+  }
+
   new_bar = Bar { ..rhythm.bar, beats }
   tables = List.filled_by(new_bar.table_count(), place => if place < rhythm.tables.size {
     rhythm.tables[place]

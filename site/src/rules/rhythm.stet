@@ -48,8 +48,19 @@ pub fn Rhythm.bare(bar: Bar) -> Rhythm {
 
 pub fn Rhythm.piece_count(self) -> Int { @tables.count(setting => setting is not none) }
 
+// The table has a piece, and no other is stronger.
+spec fn Rhythm.has_strongest(self, place: Place) -> Bool {
+  place < @tables.size and @tables[place] is some(own) and every found in @tables {
+    if found is some(other) { other.accent.strength <= own.accent.strength }
+  }
+}
+
 // Moves the card to a table, or says why not.
 pub fn Rhythm.reserve(edit self, place: Place) -> Refusal? {
+  claim (result is none) == (old self).has_strongest(place)
+  claim @reserved == if result is none { some(place) } else { old @reserved }
+  claim @bar == old @bar and @tables == old @tables
+
   if refusal(@tables, place) is some(why) { return why }
   @reserved = place
   none
@@ -68,6 +79,13 @@ pub fn Rhythm.press(edit self, place: Place, in_hand: Piece?) {
   claim (@tables[place] is none)
     == (in_hand is none
       or (old @tables[place]) is some(was) and in_hand == was.piece and was.accent == :soft)
+
+  // The card stays just when the same kind of piece is under it, and no other is stronger.
+  claim @reserved is none or @reserved == old @reserved
+  claim if (old @reserved) is some(held) {
+    (@reserved is not none)
+      == (@has_strongest(held) and @tables[held]?.piece == (old @tables[held])?.piece)
+  }
 
   card = @reserved.take()
   after = after_press(@tables[place], in_hand)

@@ -196,13 +196,54 @@ pub proof fn a_turn_is_as_full_as_the_limit_allows(
   claim hits == tune.rhythm.piece_count() or (hits + 1) * end * 6960 > allowed * 10_000
   claim hits >= 1 or tune.rhythm.piece_count() == 0
 
-  // The tables that are struck are those that are kept, and those fill the room.
-  room = thinning.capacity(tune.limit, tune.gearing(), start)
   thinning.the_room_meets_the_limit(tune.limit, tune.gearing(), start, hits)
+  a_turn_fills_its_room(tune, layer, start, ticks)
+}
+
+// The tables that are struck are those that are kept, and those fill the room.
+proof fn a_turn_fills_its_room(tune: Tune, layer: Layer, start: Mileage, ticks: [Size]) {
+  require start % tune.table_count() == 0, ticks.size == tune.table_count()
+  require every place in tune.rhythm.bar.places() {
+    layer.position(tune.gearing(), ticks[place]) == (start + place) * notches_per_table
+  }
+
+  spec room = thinning.capacity(tune.limit, tune.gearing(), start)
+  claim tune.rhythm.bar.places().count(place => tune.hit_at(layer, ticks[place]) is not none)
+    == min(room, tune.rhythm.piece_count())
+
   thinning.the_room_is_filled(tune.rhythm, room)
   count_same(
     tune.rhythm.bar.places(),
     place => tune.hit_at(layer, ticks[place]) is not none,
     place => thinning.is_kept(tune.rhythm, place, room),
   )
+}
+
+// Whenever the reserved table passes the spoon, on any layer, its piece is struck.
+pub proof fn a_reserved_piece_is_always_struck(tune: Tune, layer: Layer, tick: Size, card: Place) {
+  require tune.rhythm.reserved == card, is_at_spoon(tune.gearing(), layer, tick, card)
+
+  claim tune.hit_at(layer, tick) is some(hit) and tune.rhythm.tables[card] == hit.setting
+}
+
+// A turn has as many hits wherever the card is, or with none.
+pub proof fn the_card_never_changes_the_count(
+  one: Tune,
+  other: Tune,
+  layer: Layer,
+  start: Mileage,
+  ticks: [Size],
+) {
+  require one.pace == other.pace, one.limit == other.limit
+  require one.rhythm.bar == other.rhythm.bar, one.rhythm.tables == other.rhythm.tables
+  require start % one.table_count() == 0, ticks.size == one.table_count()
+  require every place in one.rhythm.bar.places() {
+    layer.position(one.gearing(), ticks[place]) == (start + place) * notches_per_table
+  }
+
+  claim one.rhythm.bar.places().count(place => one.hit_at(layer, ticks[place]) is not none)
+    == other.rhythm.bar.places().count(place => other.hit_at(layer, ticks[place]) is not none)
+
+  a_turn_fills_its_room(one, layer, start, ticks)
+  a_turn_fills_its_room(other, layer, start, ticks)
 }

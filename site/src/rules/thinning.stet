@@ -103,6 +103,73 @@ pub proof fn equal_accents_go_by_group(rhythm: Rhythm, first: Place, later: Plac
   prove weight_in_bar(rhythm.bar, first) > weight_in_bar(rhythm.bar, later)
 }
 
+pub proof fn a_reserved_piece_is_kept(rhythm: Rhythm, card: Place, room: Int) {
+  require rhythm.reserved == card, room >= 1
+
+  claim is_kept(rhythm, card, room)
+}
+
+// If the reserved piece would have been kept anyway, the card changes nothing. Otherwise the others
+// are kept as if there were room for one fewer, which drops the piece that was next to go.
+pub proof fn the_card_takes_the_next_place(
+  plain: Rhythm,
+  carded: Rhythm,
+  card: Place,
+  other: Place,
+  room: Int,
+) {
+  require plain.bar == carded.bar, plain.tables == carded.tables
+  require plain.reserved is none, carded.reserved == card
+  require other < plain.tables.size, other != card, room >= 1
+
+  claim if is_kept(plain, card, room) {
+    is_kept(carded, other, room) == is_kept(plain, other, room)
+  }
+
+  claim if not is_kept(plain, card, room) {
+    is_kept(carded, other, room) == is_kept(plain, other, room - 1)
+  }
+
+  // The card only pushes back the pieces that were ahead of its own, each by one.
+  if plain.tables[other] is none { return }
+  own = priority(plain, other)
+  there_are_no_ties(plain, card, other)
+  if priority(plain, card) > own {
+    count_same(
+      plain.bar.places(),
+      at => priority(carded, at) > own,
+      at => priority(plain, at) > own,
+    )
+    a_higher_priority_ranks_first(plain, card, other)
+  } else {
+    count_differs_at(
+      plain.bar.places(),
+      card,
+      at => priority(carded, at) > own,
+      at => priority(plain, at) > own,
+    )
+    a_higher_priority_ranks_first(plain, other, card)
+  }
+}
+
+proof fn a_higher_priority_ranks_first(rhythm: Rhythm, higher: Place, lower: Place) {
+  require higher < rhythm.tables.size, lower < rhythm.tables.size
+  require priority(rhythm, higher) > priority(rhythm, lower)
+
+  claim rank(rhythm, higher) < rank(rhythm, lower)
+
+  // All that are ahead of the higher are ahead of the lower, and so is the higher itself.
+  own = priority(rhythm, higher)
+  count_differs_at(
+    rhythm.bar.places(),
+    higher,
+    at => priority(rhythm, at) > own or at == higher,
+    at => priority(rhythm, at) > own,
+  )
+  prove rhythm.bar.places().count(at => priority(rhythm, at) > own or at == higher)
+    <= rank(rhythm, lower)
+}
+
 pub proof fn a_roomy_layer_keeps_everything(rhythm: Rhythm, place: Place, room: Int) {
   require place < rhythm.tables.size, room >= rhythm.piece_count()
 
