@@ -12,11 +12,11 @@ It's written in Stet, whose pages are experimental. It has only been tried in Ch
 
 ## A question for the owner
 
-**Should a weaker piece be allowed to have the "Reserved" card?** A reserved piece is struck in every
-turn, and adds no hit. So in a turn with room for one hit, it would be heard while a stronger piece
-was covered, and SPEC.md says that thinning removes weak accents before strong ones. That rule is
-kept: **a piece can only have the card while no other is stronger.** This goes by the rhythm alone,
-since every rhythm has such turns at a limit of 3, and Undo leaves the limit alone.
+**Should a weaker piece be allowed to have the "Reserved" card?** A reserved piece is struck in
+every turn, and adds no hit. So in a turn with room for one hit, it would be heard while a stronger
+piece was covered, and SPEC.md says that thinning removes weak accents before strong ones. That rule
+is kept: **a piece can only have the card while no other is stronger.** This goes by the rhythm
+alone, since every rhythm has such turns at a limit of 3, and Undo leaves the limit alone.
 
 ## Using it
 
@@ -59,8 +59,8 @@ rings for as long in any bar. In the room, each beat begins on a rug, and table 
   the later of two. Where pieces meet, the strongest stays, then the one that moved least, then the
   earliest. The page says how many came off.
 - The bar is part of the rhythm, so each change to it is one Undo step, and is saved and shared. In
-  a link it leads the tables, as in `?tune=3x2_w3--w3--w3--.brisk.7`. A rhythm that names no bar has 4
-  beats of 4, and those are still written that way.
+  a link it leads the tables, as in `?tune=3x2_w3--w3--w3--.brisk.7`. A rhythm that names no bar has
+  4 beats of 4, and those are still written that way.
 - Ready-made rhythms bring their own bars. Clear all and Surprise me keep yours. A surprise has a
   strong plate on table 1, and plates and saucers only on beats.
 - The ready-made buttons keep still while you try one after another. For that, the panel always has
@@ -137,8 +137,8 @@ card, pace and limit. The claims are in `layers.stet`, `thinning.stet`, `score.s
 
 The score's proofs stop at that list. They're about one tune that's left alone, so a change in the
 middle of a turn starts the rules afresh. They don't rule out a panic. The ranges of numbers, such
-as a table's place, are checked at run time wherever they aren't proved. So is the rule that no piece
-is stronger than the reserved one, on which rule 3 rests.
+as a table's place, are checked at run time wherever they aren't proved. So is the rule that no
+piece is stronger than the reserved one, on which rule 3 rests.
 
 In `rhythm.stet`, it's **proved** that a table can be reserved just when it's laid and no other is
 stronger, and that a refusal changes nothing. Laying or clearing a table never moves the card, and

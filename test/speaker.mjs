@@ -21,7 +21,7 @@ const rush = "p3f1w2f1s3f1t2f1p3f1w2t1s3w1t2f1.frantic.7"
 
 const onePlate = `p3${"--".repeat(15)}.brisk.7`
 const oneSaucer = `s3${"--".repeat(15)}.leisurely.7`
-const longestLoop = `7x4_${"p3".repeat(28)}.leisurely.16`
+const longestLoop = `r28_7x4_${"p3".repeat(28)}.leisurely.16`
 
 check("live sound comes out, and a start wakes it after a phone call", rush, async () => {
   const tap = eavesdrop()
