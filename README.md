@@ -107,9 +107,9 @@ ring, and a screen reader says which table has it.
 
 ## The rules
 
-The score is worked out in whole-number ticks. These are **proved** of it, for every bar, rhythm,
-card, pace and limit. The claims are in `layers.stet`, `thinning.stet`, `score.stet` and
-`playback.stet`, in `site/src/rules`.
+The *score* says which piece each layer strikes, and when. It counts time in whole steps, called
+*ticks*. These rules are **proved** of the score, for every bar, rhythm, card, pace and limit.
+Turning it into what you hear and see, with seconds and volumes, is only tested.
 
 1. **Neighboring layers run at exactly two to one.** At every tick, the faster has turned exactly
    twice as far. No two layers have the same speed, and none stalls or jumps, except the fastest as
@@ -121,37 +121,41 @@ card, pace and limit. The claims are in `layers.stet`, `thinning.stet`, `score.s
    is only thinned with more than 17 pieces and a limit under 5.
 4. **Thinning never shifts a hit.** Every hit comes exactly as its own table passes the spoon. What
    is played under a tight limit is played at the same tick under a looser one.
-5. **A layer stays under the limit, and is thinned no more than that takes,** to within half a
-   percent. This goes by its speed at the end of each turn. If any piece is laid, every turn has a
-   hit.
-6. **The notes that are listed for playing are the score's.** For a run of ticks, there's one note,
-   of the right piece, for each hit of the layers that you're listening to, and no other. A playback
-   lists no tick twice.
+5. **Each layer stays under the limit, on average over a turn.** Pieces that stand close together
+   can go over it within one second. A turn keeps as many pieces as would fit at its final speed, to
+   within half a percent. If any piece is laid, every turn has a hit.
+6. **Each hit gets one note, of the right piece,** in the layers that you're listening to. While the
+   music plays on, no note is added or repeated. Which notes are due at each moment, and that they
+   reach the speaker, are only tested.
 7. **The bar never changes how the room turns.** At any instant that's a tick in two bars, a layer
-   has made just as many turns in both. Each turn has a tick for every table, at exactly even steps.
+   has made just as many turns in both. Every table passes the spoon in every turn, and they're
+   evenly spaced round the ring.
 8. **Among equal accents,** table 1 lasts longest, then the other beats, then the tables halfway
    through a beat, and then the rest. Only a reserved piece goes out of that order.
 9. **A reserved piece is struck in every turn of every layer,** and each turn has as many hits as
    without the card. The only piece that it ever displaces is the one that was next to go, and only
    in a turn where it would have been covered.
 
-The score's proofs stop at that list. They're about one tune that's left alone, so a change in the
-middle of a turn starts the rules afresh. They don't rule out a panic. The ranges of numbers, such
-as a table's place, are checked at run time wherever they aren't proved. So is the rule that no
-piece is stronger than the reserved one, on which rule 3 rests.
+These rules are about a tune that's left alone, so they don't cover a turn in which you change it.
+Rule 3 relies on no piece being stronger than the reserved one, which is checked as the page runs.
+So are the ranges of numbers, where they aren't proved. No proof rules out such a check failing.
 
-In `rhythm.stet`, it's **proved** that a table can be reserved just when it's laid and no other is
-stronger, and that a refusal changes nothing. Laying or clearing a table never moves the card, and
-takes it off just when its piece has gone, been replaced or been left weaker than another.
+These are **proved** of editing. That the page's controls use them correctly is only tested.
 
-It's also **proved**, in `steps.stet`, that Undo and Redo each move one step and lose no rhythm, and
-that a change keeps the 200 rhythms before it. Saving those steps and sharing them are only tested.
+- **The card.** A table can be reserved just when it's laid and no other is stronger, and a refusal
+  changes nothing. Laying or clearing a table never moves the card. It takes the card off just when
+  its piece has gone, been replaced or been left weaker than another.
+- **Undo and Redo** each move one step among your own rhythms, and lose none. A change keeps the 200
+  rhythms before it. Going back from a friend's link is different: their rhythm becomes a step, so
+  your farthest goes if you have 200. The nearest 100 on each side, counting theirs, are kept.
+- **A new number of beats** only adds bare tables or cuts them from the end, and keeps the card
+  unless its table is cut.
+- **A new number of tables to a beat** is proved in part. The table that's worked out for a piece is
+  the nearest in its beat, and where pieces meet, one of the strongest is chosen. Choosing between
+  equals, laying the chosen pieces, carrying the card and counting what came off are only tested.
 
-In `rebarring.stet`, it's **proved** that a new number of beats only adds bare tables or cuts them
-from the end, and keeps the card unless its table is cut. With a new number of tables, it's proved
-of one beat that each piece lands on the nearest, that the one chosen for a table did land there,
-and that none gives way to a weaker one. Choosing between equal accents, laying the chosen pieces in
-the new bar, carrying the card along and counting what came off are only tested.
+The claims are in `site/src/rules`. The score's are in `layers.stet`, `thinning.stet`, `score.stet`
+and `playback.stet`, and editing's are in `rhythm.stet`, `steps.stet` and `rebarring.stet`.
 
 These are **only tested**:
 
@@ -181,8 +185,8 @@ These are **only tested**:
 - Placing the card by mouse, touch and keyboard, and what the page says about it. The tests read the
   names that a screen reader is given, but no real one has been tried.
 - The synthesized sounds, and the surprises.
-- Links and saving, including random changes, Undos and reloads in several tabs and on a friend's
-  link. `test/storage.mjs` fills Chromium's real storage.
+- Links, and saving and sharing the tune and its steps. That includes random changes, Undos and
+  reloads in several tabs and on a friend's link. `test/storage.mjs` fills Chromium's real storage.
 
 **Nothing checks** whether the illusion fools your ear.
 
