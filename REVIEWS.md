@@ -50,3 +50,60 @@ The same happens if you open that link without its `r11_`, and lay a wine glass 
    seen, but a press on the dark floor by the hub changes one of its tables. Undo takes that back.
 6. README.md's question stands: a weaker piece, such as the House special's table 4, can't have the
    card. The page says why.
+
+## 2027-01-08, a second review, at d75991d
+
+The code is as it was above. Two more bugs were found, both on a phone, and neither loses anything
+that Undo can't bring back. None was found in the sound or the thinning.
+
+### What was tried
+
+This looked where the first review didn't, on the built page in Chromium. Phones and touches were
+emulated. Nobody listened, and no screen reader was used.
+
+- **Long and slow play.** With 28 pieces, 63 doublings in a hidden tab had all 27,142 hits on time,
+  by a separate model. Nor was one lost or shifted by 30 changes of pace during play, by leaving the
+  page and coming Back, or by edits with the processor slowed six times. Eight loud tunes didn't
+  clip in a whole doubling, and three downloaded loops had no jump at the join.
+- **The notices.** In 980 random steps, on your own tune and on a friend's link, each notice matched
+  a model. Undo then did just what the notice had said.
+- **The browser.** Back and Forward, with and without its page cache, blocked storage, plain HTTP,
+  the real clipboard, an address in a subfolder, and a download that fails and is tried again.
+- **The controls.** Presses on the turning room, the shortcuts with the focus in several places,
+  large text, forced colors, a phone on its side, and the names that a screen reader is given.
+
+### Bug 1: a tap on the turning room changes the next table, or none
+
+**Input.** On a touch screen 390 pixels wide, with nothing saved, start the room. With the wine
+glass in hand, tap the middle of table 11 on the middle ring. Hold for 60 to 90 ms, as in any tap.
+
+**The right answer.** The glass goes on table 11, which is where the finger landed. README.md says
+"Pick a piece and press a table, in the panel or in the room", and a mouse that's held longer does
+change table 11.
+
+**What it did.** Of 78 such taps, 3 changed table 11, 36 did nothing, and 39 changed table 12, with
+no notice. Even at about 50 ms, only 30 of 70 changed table 11. With the card in hand, 8 taps of 8
+on Violet's table 11 gave "Table 12 can't be reserved". With the room still, all 30 were right.
+
+### Bug 2: on a small phone, About opens in the middle of a sentence
+
+**Input.** At 360 by 640 pixels, tap About.
+
+**The right answer.** It opens at its start, where it says what a Risset rhythm is.
+
+**What it did.** It opened scrolled to its end, so the first words were "spoon, each twice as fast
+as the one". It's 270 pixels down at 320 by 568, and 265 at 844 by 390. You can scroll back up.
+
+### For the owner to decide
+
+1. **Should a tab that was opened by your own link go back to that link on a reload?** Copy a link,
+   open it in a second tab, and choose Havana in the first. Both show Havana. Reload the second, and
+   it shows the old rhythm as if it were a friend's, with no notice. Havana is still saved.
+2. **Should the sound start by itself after Back?** Start the room, go to another page, and come
+   Back. If the browser had kept the page, the music carries on at once. README.md says that when
+   the browser stops the sound, the page pauses until you start it again.
+3. **Should a notice let taps through?** At 320 by 568, with the tables at the foot of the screen,
+   "Table 2 can't be reserved" covers nearly all of them, and takes the taps that were meant for
+   them until it goes.
+4. **Should the page fit 320 pixels with large text?** With the browser's font at 24 pixels, it
+   scrolls sideways, and choosing Dinner bell moves its button by 9 pixels. At 390, neither happens.
