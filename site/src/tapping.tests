@@ -1,0 +1,79 @@
+// Fingers on the room, whose tables move on between a finger's landing and its lifting.
+import test_tabs { BrowserTab, css, open_blank_tab, wait }
+import ./editing { laid_tables }
+import ./keeping { choices }
+import ./listening { Ear, FakeSpeaker }
+import ./state/speaker { Speaker }
+
+with test_tabs, Speaker, Ear = FakeSpeaker()
+
+pub fn open_phone(width: Int, height: Int, address: Str = "/") -> BrowserTab {
+  tab = open_blank_tab()
+  tab.add_touch_screen()
+  tab.resize(width, height)
+  tab.set_frame_rate(20)
+  tab.visit(address)
+  tab
+}
+
+// The middle of a table in the room, in the floor's own units.
+fn middle_of(tab: BrowserTab, layer: Str, number: Int) -> (F64, F64) {
+  floor = tab.bounding_box(css(".floor"))
+  found = tab.bounding_box(css("[data-layer={layer}] [data-table='{number}'] > circle"))
+  (
+    (found.x + found.width / 2.0 - floor.x) * 1000.0 / floor.width - 500.0,
+    (found.y + found.height / 2.0 - floor.y) * 1000.0 / floor.height - 500.0,
+  )
+}
+
+fn tap_floor(tab: BrowserTab, point: (F64, F64), held: Duration) {
+  tab.finger_down(css(".floor"), point.0, point.1)
+  wait(held)
+  tab.finger_up()
+}
+
+fn start(tab: BrowserTab) {
+  tab.tap("Start the room")
+  wait(500ms)
+}
+
+test "a tap on the turning room presses table 11, where it landed, once" {
+  set_time_limit(120s)
+  (layer, pace, held) = each(
+    ("violet", "16 s", 75ms),
+    ("violet", "16 s", 200ms),
+    ("sky", "16 s", 75ms),
+    ("violet", "8 s", 75ms),
+  )
+  tab = open_phone(390, 844)
+  tab.tap(pace)
+  house = laid_tables(tab)
+  start(tab)
+  tap_floor(tab, middle_of(tab, layer, 11), held)
+  expect laid_tables(tab)
+    == house.map(name => name.replace("Table 11: strong plate", "Table 11: strong wine glass"))
+  tab.tap("Undo")
+  expect choices(tab)[0] == "House special" and tab.is_disabled("Undo")
+}
+
+test "with the card in hand, that tap reserves table 11" {
+  set_time_limit(120s)
+  tab = open_phone(390, 844)
+  tab.tap("Reserved card")
+  start(tab)
+  tap_floor(tab, middle_of(tab, "violet", 11), 75ms)
+  expect tab.is_visible("Table 11: strong plate, reserved")
+}
+
+test "a swipe that starts on a table scrolls the page, and changes nothing" {
+  set_time_limit(120s)
+  tab = open_phone(390, 844)
+  if each(true, false) { start(tab) }
+  floor = tab.bounding_box(css(".floor"))
+  (x, y) = middle_of(tab, "violet", 11)
+  tab.finger_down(css(".floor"), x, y)
+  tab.finger_move(css(".floor"), x, y - 120.0 * 1000.0 / floor.height)
+  tab.finger_up()
+  expect tab.bounding_box(css(".floor")).y < floor.y - 60.0
+  expect choices(tab)[0] == "House special" and tab.is_disabled("Undo")
+}
