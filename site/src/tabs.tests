@@ -39,7 +39,7 @@ fn random_change(edit rng: random.Rng) -> Change {
   }
 }
 
-fn random_tune(edit rng: random.Rng) -> Tune {
+pub fn random_tune(edit rng: random.Rng) -> Tune {
   bar = Bar { beats: 2 + rng.below(6), tables_per_beat: 2 + rng.below(3) }
   var rhythm = menu.surprise(bar, u32(rng.below(1000)))
   if rng.below(2) == 0 { rhythm.reserved = 0 }
@@ -96,7 +96,7 @@ fn shown(tab: BrowserTab) -> Tune? {
   ticket.parse(try link.cut('=').1)
 }
 
-fn saved(tab: BrowserTab) -> Tune? { ticket.parse(tab.stored(:local, "tune") else return house) }
+pub fn saved(tab: BrowserTab) -> Tune? { ticket.parse(tab.stored(:local, "tune") else return house) }
 
 test "in whichever tab it's made, a change alters only its own part of the saved tune" {
   set_time_limit(120s)

@@ -1,8 +1,12 @@
 // Fingers on the room, whose tables move on between a finger's landing and its lifting.
-import test_tabs { BrowserTab, css, open_blank_tab, wait }
+import random
+import test_tabs { BrowserTab, css, open_blank_tab }
 import ./editing { laid_tables }
 import ./keeping { choices }
-import ./listening { Ear, FakeSpeaker }
+import ./listening { Ear, FakeSpeaker, doze }
+import ./rules/layers { Layer }
+import ./rules/ticket
+import ./tabs { random_tune, saved }
 import ./state/speaker { Speaker }
 
 with test_tabs, Speaker, Ear = FakeSpeaker()
@@ -19,7 +23,7 @@ pub fn open_phone(width: Int, height: Int, address: Str = "/") -> BrowserTab {
 // The middle of a table in the room, in the floor's own units.
 fn middle_of(tab: BrowserTab, layer: Str, number: Int) -> (F64, F64) {
   floor = tab.bounding_box(css(".floor"))
-  found = tab.bounding_box(css("[data-layer={layer}] [data-table='{number}'] > circle"))
+  found = tab.bounding_box(css("[data-layer={layer}] [data-table='{number}'] .cloth"))
   (
     (found.x + found.width / 2.0 - floor.x) * 1000.0 / floor.width - 500.0,
     (found.y + found.height / 2.0 - floor.y) * 1000.0 / floor.height - 500.0,
@@ -28,13 +32,13 @@ fn middle_of(tab: BrowserTab, layer: Str, number: Int) -> (F64, F64) {
 
 fn tap_floor(tab: BrowserTab, point: (F64, F64), held: Duration) {
   tab.finger_down(css(".floor"), point.0, point.1)
-  wait(held)
+  doze(held)
   tab.finger_up()
 }
 
 fn start(tab: BrowserTab) {
   tab.tap("Start the room")
-  wait(500ms)
+  doze(500ms)
 }
 
 test "a tap on the turning room presses table 11, where it landed, once" {
@@ -76,4 +80,62 @@ test "a swipe that starts on a table scrolls the page, and changes nothing" {
   tab.finger_up()
   expect tab.bounding_box(css(".floor")).y < floor.y - 60.0
   expect choices(tab)[0] == "House special" and tab.is_disabled("Undo")
+}
+
+test "on any ring, bar and pace, and with anything in hand, just the table landed on changes" {
+  set_time_limit(120s)
+  var rng = random.new(each(0..4))
+  var tune = random_tune(edit rng)
+  tab = open_phone(390, 844)
+  tab.store(:local, "tune", ticket.write(tune))
+  start(tab)
+  tab.set_frame_rate(1)
+  doze(1s * rng.below(tune.pace.seconds))
+  tab.set_frame_rate(20)
+  for layer in Layer.all {
+    for tool in ["Flute", "Nothing", "Reserved card"] {
+      doze(50ms)
+      tab.tap(tool)
+      place = rng.below(tune.rhythm.tables.size)
+      (x, y) = middle_of(tab, layer.name, place + 1)
+
+      // The slowest ring may still be under the windows.
+      if x * x + y * y > 420.0 * 420.0 { continue }
+      if rng.below(4) == 0 {
+        tab.point_at(css(".floor"), x, y)
+        tab.pointer_down()
+        doze(200ms)
+        tab.pointer_up()
+      } else {
+        tap_floor(tab, (x, y), 50ms * (1 + rng.below(5)))
+      }
+
+      match tool {
+        "Flute" => tune.rhythm.press(place, :flute)
+        "Nothing" => tune.rhythm.press(place, none)
+        else => if tune.rhythm.reserved == place {
+          tune.rhythm.reserved = none
+        } else {
+          _ = tune.rhythm.reserve(place)
+        }
+      }
+
+      expect saved(tab) == tune
+    }
+  }
+}
+
+test "a finger that lands between tables changes none, whichever arrives or was touched before" {
+  set_time_limit(120s)
+  tab = open_phone(390, 844, "/?tune=2x4_{"p3".repeat(8)}.brisk.7")
+  start(tab)
+  for held in 1..=6 {
+    (x, y) = middle_of(tab, "sky", held)
+    tab.finger_down(css(".floor"), x, y)
+    tab.cancel_touch()
+
+    (next_x, next_y) = middle_of(tab, "sky", held + 1)
+    tap_floor(tab, ((x + next_x) / 2.0, (y + next_y) / 2.0), 50ms * held)
+    expect laid_tables(tab).all(name => name.ends_with("strong plate"))
+  }
 }
