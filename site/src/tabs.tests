@@ -96,7 +96,9 @@ fn shown(tab: BrowserTab) -> Tune? {
   ticket.parse(try link.cut('=').1)
 }
 
-pub fn saved(tab: BrowserTab) -> Tune? { ticket.parse(tab.stored(:local, "tune") else return house) }
+pub fn saved(tab: BrowserTab) -> Tune? {
+  ticket.parse(tab.stored(:local, "tune") else return house)
+}
 
 test "in whichever tab it's made, a change alters only its own part of the saved tune" {
   set_time_limit(120s)

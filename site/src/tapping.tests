@@ -1,4 +1,5 @@
 // Fingers on the room, whose tables move on between a finger's landing and its lifting.
+import math { tau }
 import random
 import test_tabs { BrowserTab, css, open_blank_tab }
 import ./editing { laid_tables }
@@ -130,12 +131,13 @@ test "a finger that lands between tables changes none, whichever arrives or was 
   tab = open_phone(390, 844, "/?tune=2x4_{"p3".repeat(8)}.brisk.7")
   start(tab)
   for held in 1..=6 {
-    (x, y) = middle_of(tab, "sky", held)
+    (x, y) = middle_of(tab, "violet", held)
     tab.finger_down(css(".floor"), x, y)
     tab.cancel_touch()
 
-    (next_x, next_y) = middle_of(tab, "sky", held + 1)
-    tap_floor(tab, ((x + next_x) / 2.0, (y + next_y) / 2.0), 50ms * held)
+    // This is halfway round to the next table, too far from any to count as a near miss.
+    (sine, cosine) = ((tau / 16.0).sin(), (tau / 16.0).cos())
+    tap_floor(tab, (x * cosine - y * sine, x * sine + y * cosine), 50ms * held)
     expect laid_tables(tab).all(name => name.ends_with("strong plate"))
   }
 }

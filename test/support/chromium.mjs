@@ -68,18 +68,36 @@ export async function openSite(folder) {
   const send = connect(chromium)
   const server = await serve(folder)
 
+  async function open(address) {
+    const { targetId } = await send("Target.createTarget", { url: "about:blank" })
+    const { sessionId } = await send("Target.attachToTarget", { targetId, flatten: true })
+    const tab = {
+      send: (method, params) => send(method, params, sessionId),
+      close: () => send("Target.closeTarget", { targetId }),
+
+      visit: path =>
+        tab.send("Page.navigate", { url: `http://127.0.0.1:${server.address().port}${path}` }),
+
+      // Waits for `script`, and gives its value or throws whatever it throws.
+      async run(script) {
+        const options = { expression: script, awaitPromise: true, userGesture: true }
+        const { result, exceptionDetails } = await tab.send("Runtime.evaluate", options)
+        if (exceptionDetails) throw new Error(exceptionDetails.exception.description)
+        return result.value
+      },
+    }
+    await send("Browser.setDownloadBehavior", { behavior: "deny" })
+    await tab.visit(address)
+    return tab
+  }
+
   return {
-    // Runs `script` in a new tab at `address`, waits for it, and throws whatever it throws.
+    open,
+
+    // Runs `script` in a new tab at `address`.
     async run(address, script) {
-      const { targetId } = await send("Target.createTarget", { url: "about:blank" })
-      const { sessionId } = await send("Target.attachToTarget", { targetId, flatten: true })
-      const url = `http://127.0.0.1:${server.address().port}${address}`
-      await send("Browser.setDownloadBehavior", { behavior: "deny" })
-      await send("Page.navigate", { url }, sessionId)
-      const options = { expression: script, awaitPromise: true, userGesture: true }
-      const { exceptionDetails } = await send("Runtime.evaluate", options, sessionId)
-      await send("Target.closeTarget", { targetId })
-      if (exceptionDetails) throw new Error(exceptionDetails.exception.description)
+      const tab = await open(address)
+      await tab.run(script).finally(tab.close)
     },
 
     async close() {

@@ -87,14 +87,19 @@ fn table_transform(bar: Bar, place: Place) -> Text {
   "rotate({360.0 * F64(place) / count}) translate(0 -100) scale({scale})"
 }
 
-// A moving table has gone before a click ends, and a pointerdown would take a finger's scroll for a
-// press. A mousedown comes at once for a mouse, and only after a tap for a finger.
+// The room does the pressing. The empty handler has a phone count a near miss as landing here.
 view DiningTable(bar: Bar, place: Place, setting: Setting?, is_skipped: Bool, is_reserved: Bool) {
   <g
     class="dining-table"
     data-table={place + 1}
     transform={table_transform(bar, place)}
-    on.mousedown={if event.button == 0 { hand.press(place) }}
+    on.mousedown={}
+    on.pointerdown={
+      hand.land_on(place)
+
+      // Otherwise the room would take it for a landing on the floor.
+      event.stop_propagation()
+    }
   >
     if bar.part_at(place) == :on_beat {
       <path class="rug" class.first={place == 0} d="M-80-52q80-14 160 0l-12 108q-68-6-136 0z"/>

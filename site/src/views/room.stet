@@ -1,12 +1,20 @@
 // The dining room from above.
 import ../rules/layers { Layer }
 import ../state/editor
+import ../state/hand
 import ./ring { Ring }
 import ./skyline { Skyline }
 import ./tableware { Cloche }
 
+// A moving table has gone before a tap ends, so the pointerdown says which table it is. But that
+// may begin a scroll, so the mousedown says whether it's pressed. It comes at once for a mouse, and
+// only after a tap for a finger.
 pub view Room() {
-  <div class="room">
+  <div
+    class="room"
+    on.pointerdown={hand.land_on(none)}
+    on.mousedown={if event.button == 0 { hand.press_where_landed() }}
+  >
     <Skyline/>
     <svg class="floor" viewBox="-500 -500 1000 1000" role="img" aria-label="The dining room">
       <defs>
