@@ -1,10 +1,15 @@
 // What the page says when a friend's link replaces your saved tune.
+import random
 import test_tabs { BrowserTab, css, open_tab }
 import ./editing { table_button }
-import ./keeping { choices }
+import ./keeping { choices, march }
 import ./listening { Ear, FakeSpeaker }
 import ./reserving { reserve }
+import ./rules/rhythm { Rhythm }
+import ./rules/score { Tune }
+import ./rules/ticket
 import ./state/speaker { Speaker }
+import ./tabs { make, random_change, random_tune, saved }
 import ./undoing { open_and_click }
 
 with test_tabs, Speaker, Ear = FakeSpeaker()
@@ -58,4 +63,69 @@ test "with nothing saved, a link replaces nothing" {
   tab = open_tab("/?tune=3x2_p3--w2--w2f1.leisurely.3")
   tab.click(table_button(2))
   expect notices(tab) == []
+}
+
+// Holds the notice to what became of the saved tune, and tries any promise that it makes.
+fn expect_told_truly(tab: BrowserTab, mine: Tune, linked: Rhythm) -> Text {
+  now = saved(tab) else panic("the saved tune can't be read")
+  about_it = notices(tab).filter(notice => notice.contains("replaces"))
+  expect about_it.size <= 1
+  told = about_it.join("")
+  expect told.contains("doubling time") == (now.pace != mine.pace)
+  expect told.contains("doubling time of {mine.pace.seconds} s") == (now.pace != mine.pace)
+  expect told.contains("limit") == (now.limit != mine.limit)
+  expect told.contains("limit of {mine.limit}.") == (now.limit != mine.limit)
+
+  // If the link had your rhythm, it's you who changed it.
+  expect told.contains("rhythm") == (now.rhythm != mine.rhythm and linked != mine.rhythm)
+  if told.contains("Undo twice") {
+    for _ in 0..2 { tab.click("Undo") }
+    promised = if told.contains("just the rhythm") {
+      Tune { ..now, rhythm: mine.rhythm }
+    } else {
+      mine
+    }
+
+    expect saved(tab) == promised
+  }
+
+  told
+}
+
+test "whatever a link replaces is named, nothing else is, and Undo does as the notice says" {
+  set_time_limit(120s)
+  var rng = random.new(each(0..4))
+  tab = open_tab("/")
+  for _ in 0..12 {
+    var theirs = random_tune(edit rng)
+    linked = copy theirs.rhythm
+    tab.visit("/?tune={ticket.write(theirs)}")
+
+    // Yours is saved in another tab meanwhile, and may match theirs in any part.
+    var mine = random_tune(edit rng)
+    if rng.below(2) == 0 { mine.pace = theirs.pace }
+    if rng.below(2) == 0 { mine.limit = theirs.limit }
+    if rng.below(3) == 0 { mine.rhythm = linked }
+    tab.store(:local, "tune", ticket.write(mine), is_heard: rng.below(2) == 0)
+    while theirs.rhythm == linked {
+      expect saved(tab) == mine and not notices(tab).any(notice => notice.contains("replaces"))
+      make(random_change(edit rng), tab, edit theirs)
+    }
+
+    expect saved(tab) == theirs
+    told = expect_told_truly(tab, mine, linked)
+    expect told.contains("Undo twice") == told.contains("rhythm")
+  }
+}
+
+test "while the browser won't save, nothing is said to be replaced, and once it does, it's said" {
+  tab = open_over_my_settings(march)
+  mine = saved(tab) else panic("the saved tune can't be read")
+  linked = ticket.parse(march)?.rhythm else panic("the link can't be read")
+  tab.set_storage_full(true)
+  tab.click("Havana")
+  expect expect_told_truly(tab, mine, linked) == ""
+  tab.set_storage_full(false)
+  tab.click(each("The toast", "House special", "16 s", "Undo"))
+  expect expect_told_truly(tab, mine, linked) != ""
 }

@@ -18,7 +18,7 @@ with test_tabs, Speaker, Ear = FakeSpeaker()
 const house = Tune { rhythm: Dish.house.rhythm() }
 
 // A press counts on round the ring, so it finds a table in any bar.
-type Change =
+pub type Change =
   | order(Dish)
   | press(Size)
   | card(Size)
@@ -27,7 +27,7 @@ type Change =
   | pace(Pace)
   | limit(HitLimit)
 
-fn random_change(edit rng: random.Rng) -> Change {
+pub fn random_change(edit rng: random.Rng) -> Change {
   match rng.below(8) {
     0 => :order(Dish.all[rng.below(Dish.all.size)])
     1 => :press(rng.below(28))
@@ -47,7 +47,7 @@ pub fn random_tune(edit rng: random.Rng) -> Tune {
 }
 
 // Makes the change both in the tab and in `tune`.
-fn make(change: Change, tab: BrowserTab, edit tune: Tune) {
+pub fn make(change: Change, tab: BrowserTab, edit tune: Tune) {
   match change {
     :order(dish) => {
       tab.click(dish.label)
