@@ -42,9 +42,12 @@ Your tune is saved in your browser, with Undo's and Redo's steps, and they're th
   never takes the nearest 100 of either. A new change to the tables ends what could be redone.
 - If the browser is short of room, the farthest steps give way to the tune, and the page says so.
   Steps that are damaged are dropped, and the tune still opens.
-- A friend's link only replaces your tune once you change that link's tables, and the page says so.
-  Until then, Redo is off, and Undo goes back to your own tune, with your own pace and limit. Redo
-  then gives their rhythm, followed by any steps that it already had.
+- A friend's link only replaces your tune once you change that link's tables. Until then, Redo is
+  off, and Undo goes back to your own tune, with your own pace and limit. Redo then gives their
+  rhythm, followed by any steps that it already had.
+- **One notice names each part of your saved tune that a link has replaced,** and no other. It gives
+  your old doubling time and limit, since Undo won't bring those back, and then stays for 15
+  seconds. If the browser won't save, the notice waits until it does.
 - **Reload any tab that's still running an older page.** It can't read newer tunes, such as one with
   a card, and a change made there would save over that tune and its steps.
 

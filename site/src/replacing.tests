@@ -1,6 +1,6 @@
 // What the page says when a friend's link replaces your saved tune.
 import random
-import test_tabs { BrowserTab, css, open_tab }
+import test_tabs { BrowserTab, css, open_tab, wait }
 import ./editing { table_button }
 import ./keeping { choices, march }
 import ./listening { Ear, FakeSpeaker }
@@ -18,6 +18,11 @@ const house_tables = "p3--f1w2s3--t2f1p2--p3w1s3--w2f1"
 
 const both_settings =
   "This replaces your doubling time of 32 s and your limit of 16. " + "Undo won't bring them back."
+
+pub fn all_replaced(seconds: Int, limit: Int) -> Text {
+  "This replaces your saved rhythm, your doubling time of {seconds} s and your limit of {limit}. "
+    + "Undo twice to get just the rhythm back."
+}
 
 fn notices(tab: BrowserTab) -> List<Text> { tab.texts(css(".toast span")) }
 
@@ -128,4 +133,13 @@ test "while the browser won't save, nothing is said to be replaced, and once it 
   tab.set_storage_full(false)
   tab.click(each("The toast", "House special", "16 s", "Undo"))
   expect expect_told_truly(tab, mine, linked) != ""
+}
+
+test "a notice of all three parts outlasts the ordinary ones, so that it can be acted on" {
+  tab = open_over_my_settings(march)
+  tab.click("Dinner rush")
+  for beats in [3, 2] { tab.click("{beats} beats") }
+  for count in [3, 2] { tab.click("{count} tables to a beat") }
+  wait(10s)
+  expect notices(tab) == [all_replaced(32, 16)]
 }

@@ -5,6 +5,7 @@ import ./editing { laid_tables, table_button }
 import ./keeping { choices }
 import ./listening { Ear, FakeSpeaker }
 import ./playing_bars { tables_with }
+import ./replacing { all_replaced }
 import ./rules/layers { Layer }
 import ./state/speaker { Speaker }
 import ./undoing { open_and_click }
@@ -109,7 +110,7 @@ test "a link carries the card, and taking it off changes a friend's tables" {
   expect friend.address() == link
   reserve(friend, 11)
   expect_card_on(friend, none)
-  expect friend.is_visible("This replaces your saved rhythm. Undo twice to go back to yours.")
+  expect friend.is_visible(all_replaced(16, 7))
   for _ in 0..2 { friend.click("Undo") }
   expect choices(friend)[0] == "Havana"
 }

@@ -3,6 +3,7 @@ import test_tabs { BrowserTab, css, open_blank_tab, open_tab }
 import ./editing { laid_tables }
 import ./keeping { choices, march, march_link }
 import ./listening { Ear, FakeSpeaker }
+import ./replacing { all_replaced }
 import ./state/speaker { Speaker }
 
 with test_tabs, Speaker, Ear = FakeSpeaker()
@@ -62,7 +63,7 @@ test "a rhythm that a friend's replaced can be brought back after a reload" {
   tab = open_and_click(["Havana"])
   tab.visit(march_link)
   tab.click("Dinner rush")
-  expect tab.is_visible("This replaces your saved rhythm. Undo twice to go back to yours.")
+  expect tab.is_visible(all_replaced(16, 7))
   tab.reload()
   expect walk(tab, "Undo") == ["Waiter's march", "Havana", "House special"]
 }

@@ -16,6 +16,12 @@ pub fn Steps.current(self) -> Rhythm {
   @rhythms[@at]
 }
 
+pub fn Steps.after_two_undos(self) -> Rhythm? {
+  claim @away(-2) == result
+
+  @rhythms.get(@at - 2)
+}
+
 pub fn Steps.undo_count(self) -> Int { @at }
 
 pub fn Steps.redo_count(self) -> Int { @rhythms.size - 1 - @at }

@@ -22,6 +22,9 @@ pub var tune = @last_saved
 // A link's tune is borrowed until its tables are changed. It's kept in the address, and not saved.
 var is_borrowed = false
 
+// A link's rhythm, from when its tables are changed until the browser has saved that.
+var adopted: Rhythm? = none
+
 // Its current rhythm is your own, even while another is borrowed.
 var history = saved_history(Steps(@last_saved.rhythm))
 
@@ -58,6 +61,7 @@ fn catch_up() {
   @last_saved = newest
   @last_saved_steps = newest_steps
   @history = saved_history(@history)
+  @adopted = none
   if not @is_borrowed { @tune = newest }
 }
 
@@ -68,17 +72,48 @@ fn drop_link() {
 
 fn save() {
   drop_link()
-  if saving.write(@tune, @history) { @last_saved = @tune }
+  before = saving.read_tune()
+  if saving.write(@tune, @history) {
+    @last_saved = @tune
+    if @adopted.take() is some(linked) and before is some(own) { tell_replaced(own, linked) }
+  }
+
   @last_saved_steps = saving.read_steps()
 }
 
-// The borrowed rhythm becomes a step between your own and `next`.
-fn adopt(next: Rhythm) {
-  @is_borrowed = false
-  @history.change_to(@tune.rhythm)
-  if saving.read_tune() is some(own) and own.rhythm != @tune.rhythm and own.rhythm != next {
-    toasts.show("This replaces your saved rhythm. Undo twice to go back to yours.")
+fn tell_replaced(own: Tune, linked: Rhythm) {
+  var lost = List<Text>()
+  is_rhythm_lost = own.rhythm != linked and own.rhythm != @tune.rhythm
+  if is_rhythm_lost { lost.push("your saved rhythm") }
+  if own.pace != @tune.pace { lost.push("your doubling time of {own.pace.seconds} s") }
+  if own.limit != @tune.limit { lost.push("your limit of {own.limit}") }
+  last = lost.pop() else return
+
+  named = if lost.is_empty() { last } else { "{lost.join(", ")} and {last}" }
+  is_two_back = @history.after_two_undos() == own.rhythm
+  notice = "This replaces {named}.{about_undo(is_rhythm_lost, is_two_back, lost.size + 1)}"
+  if own.pace == @tune.pace and own.limit == @tune.limit {
+    toasts.show(notice)
+  } else {
+    // Nothing else remembers the old settings, so this stays longer, and no later notice ousts it.
+    toasts.show(notice, kind: :warning, duration: 15s)
   }
+}
+
+// Your rhythm is two steps back, unless the browser wouldn't save at first.
+table about_undo(is_rhythm_lost: Bool, is_two_back: Bool, parts_lost: Int) -> Str {
+  false | _     | 1 => " Undo won't bring it back."
+  false | _     | _ => " Undo won't bring them back."
+  true  | true  | 1 => " Undo twice to go back to yours."
+  true  | true  | _ => " Undo twice to get just the rhythm back."
+  true  | false | _ => ""
+}
+
+// The borrowed rhythm becomes a step after your own.
+fn adopt() {
+  @is_borrowed = false
+  @adopted = @tune.rhythm
+  @history.change_to(@tune.rhythm)
 }
 
 fn give_back() {
@@ -99,7 +134,7 @@ fn change(make_change: fn(edit Tune)) {
     return
   }
 
-  if @is_borrowed { adopt(changed.rhythm) }
+  if @is_borrowed { adopt() }
   @history.change_to(changed.rhythm)
   @tune = changed
   save()
