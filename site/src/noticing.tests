@@ -1,5 +1,6 @@
 // Where notices appear.
-import test_tabs { BoundingBox, BrowserTab, css, open_tab }
+import random
+import test_tabs { BoundingBox, BrowserTab, css, open_tab, wait }
 import ./editing { table_button }
 import ./listening { Ear, FakeSpeaker }
 import ./state/speaker { Speaker }
@@ -52,4 +53,40 @@ test "with the trick revealed on a wide screen, a refusal covers no table" {
   for label in ["Reveal the trick", "Reserved card"] { tab.click(label) }
   tab.click(table_button(4))
   expect_notices_clear(tab, 1280, 900)
+}
+
+test "on any screen, in any bar and at any scroll, notices keep on the screen and off the tables" {
+  set_time_limit(120s)
+  (width, height, most_beats) = each((320, 568, 7), (390, 844, 7), (844, 390, 4), (1280, 300, 7))
+  var rng = random.new(u32(width))
+  tab = open_phone(width, height)
+  for _ in 0..4 {
+    beats = 2 + rng.below(most_beats - 1)
+    tab.visit("/?tune={beats}x4_{"p3--w1--".repeat(beats)}.brisk.7")
+    tab.tap("Reserved card")
+    scroll_tables_to(tab, height, rng.float())
+
+    // Refusals pile up, until there are more than would fit in a column.
+    for _ in 0..6 {
+      tab.tap(table_button(2 + rng.below(3)))
+      expect_notices_clear(tab, width, height)
+    }
+
+    // The tables may come to the notices, too.
+    scroll_tables_to(tab, height, rng.float())
+    wait(100ms)
+    expect_notices_clear(tab, width, height)
+  }
+}
+
+test "two notices from one press can both be read, even with the tables in mid-screen" {
+  set_time_limit(120s)
+  tab = open_phone(320, 568)
+  tab.tap("32 s")
+  tab.visit("/?tune=r1_2x4_w1--------------.frantic.3")
+  scroll_tables_to(tab, 568, 0.5)
+  tab.tap(table_button(2))
+  expect_notices_clear(tab, 320, 568)
+  [newer, older] = tab.bounding_boxes(css(".toast")) else panic("there aren't two notices")
+  expect not newer.overlaps(older)
 }
