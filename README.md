@@ -35,6 +35,9 @@ alone, since every rhythm has such turns at a limit of 3, and Undo leaves the li
   to another place in the bar. Undo leaves these two settings alone.
 - **Copy a link** for a friend, or **download a loop**: one doubling of all five layers, as a WAV
   file that speeds up forever on repeat. It's mono, without the room's echo or limiter.
+- **Notices** appear at the bottom right, unless that would cover the panel's tables. Then they go
+  to the top or the left, and they keep clear as you scroll. If they run out of room, the newer lie
+  over the older. On a screen with no clear spot at all, they overlap the tables as little as they can.
 
 Your tune is saved in your browser, with Undo's and Redo's steps, and they're the same in every tab.
 

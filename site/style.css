@@ -66,6 +66,11 @@ dialog, .toast { border: 1px solid var(--line); background: var(--panel); color:
 dialog p { color: inherit }
 dialog button { background: var(--line) }
 
+/* notices.stet places each one. It fades in where it is, since it may have no room to slide. */
+.toasts { --toasts-inset: auto 0 0 auto }
+.toast { position: fixed; inset: auto 1rem 1rem auto; width: inherit; margin: 0; animation-name: fade-in }
+@keyframes fade-in { from { opacity: 0.4 } }
+
 @media (width < 58rem) {
   .restaurant { grid-template: "header" auto "stage" auto "controls" 1fr / minmax(0, 36rem); padding: 0 1rem }
   .restaurant > header { padding: 1.25rem 0 0.5rem; text-align: center }

@@ -1,5 +1,4 @@
 import icons { Icon }
-import widgets/toasts
 import ./rules/speedometer
 import ./state/editor
 import ./state/keys
@@ -8,11 +7,12 @@ import ./state/speaker { Speaker, WebSpeaker }
 import ./state/trick
 import ./views/explainer { Explainer, RevealSwitch }
 import ./views/motor { Motor }
+import ./views/notices { Notices, Usher, WebUsher }
 import ./views/room { Legend, Room }
 import ./views/tables { Tables }
 import ./views/takeaway { Takeaway }
 
-with Speaker = WebSpeaker {}
+with Speaker = WebSpeaker {}, Usher = WebUsher {}
 
 view Page() {
   <main class="dark restaurant" on.keydown={keys.press(event)}>
@@ -38,7 +38,7 @@ view Page() {
       <Motor/>
       <Takeaway/>
     </div>
-    <toasts.ToastList/>
+    <Notices/>
   </main>
 }
 

@@ -5,8 +5,10 @@ import ./keeping { choices, march_link }
 import ./listening { Ear, FakeSpeaker }
 import ./state/speaker { Speaker }
 import ./undoing { open_and_click }
+import ./ushering { IdleUsher }
+import ./views/notices { Usher }
 
-with test_tabs, Speaker, Ear = FakeSpeaker()
+with test_tabs, Speaker, Ear = FakeSpeaker(), Usher = IdleUsher {}
 
 fn bar_shown(tab: BrowserTab) -> Text {
   tab.texts(css(".bar-picker [aria-pressed=true]")).join(" of ")

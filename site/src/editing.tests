@@ -3,8 +3,10 @@ import ./listening { Ear, FakeSpeaker, expect_same, listen, undisturbed }
 import ./rules/menu { Dish }
 import ./rules/score { Tune }
 import ./state/speaker { Speaker }
+import ./ushering { IdleUsher }
+import ./views/notices { Usher }
 
-with test_tabs, Speaker, Ear = FakeSpeaker()
+with test_tabs, Speaker, Ear = FakeSpeaker(), Usher = IdleUsher {}
 
 pub fn table_button(number: Int) -> Text { css(".tables [data-table='{number}']") }
 

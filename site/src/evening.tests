@@ -12,8 +12,10 @@ import ./rules/rebarring
 import ./rules/score { Tune }
 import ./rules/thinning { HitLimit }
 import ./state/speaker { Speaker }
+import ./ushering { IdleUsher }
+import ./views/notices { Usher }
 
-with test_tabs, Speaker, Ear = FakeSpeaker()
+with test_tabs, Speaker, Ear = FakeSpeaker(), Usher = IdleUsher {}
 
 type Step =
   | toggle

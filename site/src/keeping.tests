@@ -1,6 +1,8 @@
 import test_tabs { BrowserTab, css, open_blank_tab, open_tab, wait }
+import ./ushering { IdleUsher }
+import ./views/notices { Usher }
 
-with test_tabs
+with test_tabs, Usher = IdleUsher {}
 
 pub const march = "p3--f1--s2--f1--p3--f1--s2--f1--.frantic.4"
 pub const march_link = "/?tune={march}"

@@ -5,8 +5,10 @@ import ./rules/mixing { expect_loop_of }
 import ./rules/playback { Cue }
 import ./rules/score { Tune }
 import ./state/speaker { Speaker }
+import ./ushering { IdleUsher }
+import ./views/notices { Usher }
 
-with test_tabs, Speaker, Ear = FakeSpeaker()
+with test_tabs, Speaker, Ear = FakeSpeaker(), Usher = IdleUsher {}
 
 const house = Tune { rhythm: Dish.house.rhythm() }
 

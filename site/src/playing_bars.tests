@@ -5,8 +5,10 @@ import ./playing { download_loop, ring_transform }
 import ./rules/mixing { expect_loop_of }
 import ./rules/playback { Cue }
 import ./state/speaker { Speaker }
+import ./ushering { IdleUsher }
+import ./views/notices { Usher }
 
-with test_tabs, Speaker, Ear = FakeSpeaker()
+with test_tabs, Speaker, Ear = FakeSpeaker(), Usher = IdleUsher {}
 
 fn lay_glasses(beats: Int, tables_per_beat: Int, numbers: [Int]) -> BrowserTab {
   tab = open_tab("/")

@@ -8,8 +8,10 @@ import ./reserving { open_crowded, reserve }
 import ./rules/mixing { expect_loop_of }
 import ./rules/playback { Cue }
 import ./state/speaker { Speaker }
+import ./ushering { IdleUsher }
+import ./views/notices { Usher }
 
-with test_tabs, Speaker, Ear = FakeSpeaker()
+with test_tabs, Speaker, Ear = FakeSpeaker(), Usher = IdleUsher {}
 
 // These are timed from the start of the sound.
 fn heard_before(seconds: F64) -> List<Cue> {

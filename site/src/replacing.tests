@@ -11,8 +11,10 @@ import ./rules/ticket
 import ./state/speaker { Speaker }
 import ./tabs { make, random_change, random_tune, saved }
 import ./undoing { open_and_click }
+import ./ushering { IdleUsher }
+import ./views/notices { Usher }
 
-with test_tabs, Speaker, Ear = FakeSpeaker()
+with test_tabs, Speaker, Ear = FakeSpeaker(), Usher = IdleUsher {}
 
 const house_tables = "p3--f1w2s3--t2f1p2--p3w1s3--w2f1"
 

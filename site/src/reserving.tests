@@ -9,8 +9,10 @@ import ./replacing { all_replaced }
 import ./rules/layers { Layer }
 import ./state/speaker { Speaker }
 import ./undoing { open_and_click }
+import ./ushering { IdleUsher }
+import ./views/notices { Usher }
 
-with test_tabs, Speaker, Ear = FakeSpeaker()
+with test_tabs, Speaker, Ear = FakeSpeaker(), Usher = IdleUsher {}
 
 pub fn open_crowded() -> BrowserTab {
   tab = open_and_click(["8 s"])

@@ -5,8 +5,10 @@ import ./keeping { choices, march, march_link }
 import ./listening { Ear, FakeSpeaker }
 import ./replacing { all_replaced }
 import ./state/speaker { Speaker }
+import ./ushering { IdleUsher }
+import ./views/notices { Usher }
 
-with test_tabs, Speaker, Ear = FakeSpeaker()
+with test_tabs, Speaker, Ear = FakeSpeaker(), Usher = IdleUsher {}
 
 pub fn open_and_click(labels: [Str]) -> BrowserTab {
   tab = open_tab("/")
