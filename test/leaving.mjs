@@ -70,3 +70,47 @@ check("after Back it's silent and still, until one press carries on", async (run
     expect(playButton().textContent === "Pause", "hiding the tab has paused it")
   }).finally(other.close)
 })
+
+check("notes that were ringing out don't sound after Back", async (run, leaveAndReturn) => {
+  await run(async () => {
+    window.tap = eavesdrop()
+    await click("Flute")
+    await waitFor("a note", () => tap.secondsPlayed?.() > 0)
+  })
+  await leaveAndReturn()
+  await run(async () => {
+    const heard = tap.secondsPlayed()
+    await sleep(600)
+    expect(tap.secondsPlayed() === heard, "the sound is running")
+    await click("Flute")
+    await waitFor("the next note", () => tap.secondsPlayed() > heard + 0.2)
+  })
+})
+
+check("wherever the page is left, it pauses, and no hit is lost or doubled", run => run(async () => {
+  const sound = controlSound()
+  const rehearsed = await rehearse(sound, 9)
+
+  // Each pair ends as it began. Some gaps are shorter than the notice that the speaker is given.
+  const detours = [[], ["Havana", "Dinner rush"], ["8 s", "16 s"], ["Pause", "Start the room"]]
+  for (let trip = 0; trip < 60; trip++) {
+    await click("Start the room")
+    for (let detour = 0; detour < 2; detour++) {
+      for (const label of oneOf(detours)) await click(label)
+      sound.run(oneOf([0, 0.013, 0.031, 0.071, 0.17]))
+    }
+
+    if (oneOf([true, false, false])) await click("Pause")
+    dispatchEvent(new PageTransitionEvent("pagehide", { persisted: true }))
+    await sleep(0)
+    dispatchEvent(new PageTransitionEvent("pageshow", { persisted: true }))
+
+    // The clock runs again if a piece is tapped, even though the room is still paused.
+    const count = sound.struck.length
+    sound.run(2)
+    expect(sound.struck.length === count, `a hit is struck after trip ${trip}`)
+    expect(playButton().textContent === "Start the room", `trip ${trip} doesn't pause it`)
+    await expectAsRehearsed(sound, rehearsed)
+  }
+  expect(sound.struck.length > 50, `only ${sound.struck.length} hits were struck`)
+}))
