@@ -21,7 +21,8 @@ alone, since every rhythm has such turns at a limit of 3, and Undo leaves the li
 ## Using it
 
 - **Start the room**, or press P. If the browser stops the sound, as for a phone call, the page
-  pauses just there, until you start it again.
+  pauses just there, until you start it again. So it does when you leave the page. A tab that's only
+  hidden plays on.
 - **Set the tables.** Pick a piece and press a table, in the panel or in the room. Each further
   press softens its accent, until it's gone. There are ready-made rhythms too, and Undo.
 - **Choose the bar** above the tables, for a waltz, a shuffle, a five or a seven.

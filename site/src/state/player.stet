@@ -93,7 +93,19 @@ task follow_sound {
 task pause_when_interrupted {
   run while @is_playing
 
-  if not await speaker.wait_for_interruption() { return }
+  if await speaker.wait_for_interruption() { pause_where_stopped() }
+}
+
+// A browser that keeps the page would give its sound back on return, ringing notes and all.
+task pause_when_left {
+  loop {
+    await Window.wait_for(["pagehide"])
+    Speaker.rest()
+    pause_where_stopped()
+  }
+}
+
+fn pause_where_stopped() {
   now = Speaker.now()
 
   // Just after a change, the sound has stopped in an earlier playback than the current one.

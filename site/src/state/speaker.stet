@@ -8,6 +8,9 @@ pub port Speaker {
   // Returns false if this browser can't make sound. Browsers only allow it after a click or a key.
   wake() -> Bool
 
+  // Stops the sound and its clock, until the next `wake`.
+  rest()
+
   // The clock that cues go by, in seconds.
   now() -> F64
 
@@ -40,6 +43,10 @@ pub WebSpeaker is Speaker {
     speaker.built_rig = rig
     resume(rig.context)
     true
+  }
+
+  fn rest(self) {
+    if speaker.built_rig is some(rig) { suspend(rig.context) }
   }
 
   fn now(self) -> F64 {
@@ -80,6 +87,12 @@ action resume(context: AudioContext) {
   restart if running
 
   await context.resume()
+}
+
+action suspend(context: AudioContext) {
+  restart if running
+
+  await context.suspend()
 }
 
 // Waits until the sound has begun, and then until the browser stops it, which stops its clock too.
