@@ -1,0 +1,24 @@
+// Reading About, on screens that can't show all of it.
+import test_tabs { BrowserTab, css, open_tab }
+
+with test_tabs
+
+fn is_in_dialog(tab: BrowserTab, selector: Str) -> Bool {
+  (frame, part) = (tab.bounding_box(css("dialog")), tab.bounding_box(css(selector)))
+  frame.y <= part.y and part.y + part.height <= frame.y + frame.height
+}
+
+test "About opens at its title, each time" {
+  set_time_limit(120s)
+  (width, height) = each((320, 568), (360, 640), (844, 390))
+  tab = open_tab("/")
+  tab.resize(width, height)
+  for _ in 0..2 {
+    tab.click("About")
+    expect tab.texts(css("dialog h2")) == ["A rush that never arrives"]
+    expect is_in_dialog(tab, "dialog h2") and is_in_dialog(tab, "dialog h2 + p")
+    tab.scroll_by(css("dialog"), 0.0, 2000.0)
+    expect is_in_dialog(tab, "dialog footer") and not is_in_dialog(tab, "dialog h2")
+    tab.click("Close")
+  }
+}
