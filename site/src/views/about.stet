@@ -9,7 +9,8 @@ pub view About() {
   <button class="ghost small" on.click={@is_open = true}><Icon name={icons.info}/>"About"</button>
   if @is_open {
     <dialog.Dialog aria-labelledby="about-title" on.close={@is_open = false}>
-      <h2 id="about-title">"A rush that never arrives"</h2>
+      // Otherwise the focus would start on Close, and the dialog would scroll down to it.
+      <h2 id="about-title" tabindex="-1" autofocus>"A rush that never arrives"</h2>
       <p>
         "This is a Risset rhythm, after the composer Jean-Claude Risset. Five copies of your "
         "tables turn past the spoon, each twice as fast as the one outside it. They all speed up "
