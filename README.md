@@ -10,21 +10,15 @@ It's written in Stet, whose pages are experimental. It has only been tried in Ch
     stet prove --thorough
     stet test --thorough --scripts    # some of the tests need Chromium
 
-## A question for the owner
-
-**Should a weaker piece be allowed to have the "Reserved" card?** A reserved piece is struck in
-every turn, and adds no hit. So in a turn with room for one hit, it would be heard while a stronger
-piece was covered, and SPEC.md says that thinning removes weak accents before strong ones. That rule
-is kept: **a piece can only have the card while no other is stronger.** This goes by the rhythm
-alone, since every rhythm has such turns at a limit of 3, and Undo leaves the limit alone.
-
 ## Using it
 
 - **Start the room**, or press P. If the browser stops the sound, as for a phone call, the page
   pauses just there, until you start it again. So it does when you leave the page. A tab that's only
   hidden plays on.
 - **Set the tables.** Pick a piece and press a table, in the panel or in the room. Each further
-  press softens its accent, until it's gone. There are ready-made rhythms too, and Undo.
+  press softens its accent, until it's gone. There are ready-made rhythms too, and Undo. In the
+  room, a tap presses the table that your finger landed on, even on a ring that has faded out. A
+  swipe only scrolls.
 - **Choose the bar** above the tables, for a waltz, a shuffle, a five or a seven.
 - **Reserve a table,** so that its piece never gets a cover. Pick the card, and press the table.
 - **Reveal the trick**, or press R, to hear one layer at a time and see where each is in its life.
@@ -38,17 +32,18 @@ alone, since every rhythm has such turns at a limit of 3, and Undo leaves the li
   file that speeds up forever on repeat. It's mono, without the room's echo or limiter.
 - **Notices** appear at the bottom right, unless that would cover the panel's tables. Then they go
   to the top or the left, and they keep clear as you scroll. If they run out of room, the newer lie
-  over the older. On a screen with no clear spot at all, they overlap the tables as little as they can.
+  over the older. One only overlaps the tables if the screen has no clear spot for it.
+- **About** says what a Risset rhythm is, and always opens at its title.
 
 Your tune is saved in your browser, with Undo's and Redo's steps, and they're the same in every tab.
 
 - **200 steps are kept,** counting Undo's and Redo's together. The farthest goes first, so the limit
   never takes the nearest 100 of either. A new change to the tables ends what could be redone.
 - If the browser is short of room, the farthest steps give way to the tune, and the page says so.
-  Steps that are damaged are dropped, and the tune still opens.
+  If one step is damaged, they're all dropped, and the tune still opens.
 - A friend's link only replaces your tune once you change that link's tables. Until then, Redo is
   off, and Undo goes back to your own tune, with your own pace and limit. Redo then gives their
-  rhythm, followed by any steps that it already had.
+  rhythm, followed by any steps that it already had. Reloading a link opens that link.
 - **One notice names each part of your saved tune that a link has replaced,** and no other. It gives
   your old doubling time and limit, since Undo won't bring those back, and then stays for 15
   seconds. If the browser won't save, the notice waits until it does.
@@ -98,7 +93,8 @@ ring, and a screen reader says which table has it.
   covered, it takes the place of the piece that was next to go, even table 1's. So each turn has as
   many hits as without the card. The reveal, the chart, the covers and the loop all follow it.
 - **A table can't be reserved if it's bare, or if another has a stronger accent.** The page says
-  why, and the card stays where it was.
+  why, and the card stays where it was. In a turn with room for one hit, a weaker piece with the
+  card would be heard while a stronger was covered, and thinning removes weak accents first.
 - It goes when its piece comes off or another kind replaces it, and with Clear all, Surprise me or a
   ready-made rhythm.
 - It also goes when a press leaves another piece stronger than its own, and the page says so. That's
@@ -161,8 +157,13 @@ These are **proved** of editing. That the page's controls use them correctly is 
   the nearest in its beat, and where pieces meet, one of the strongest is chosen. Choosing between
   equals, laying the chosen pieces, carrying the card and counting what came off are only tested.
 
+This is **proved** of the spot that's chosen for a notice: it's wholly on the screen if the notice is
+small enough, and it's clear of the box round the panel's tables if any spot on the screen is.
+Measuring the page, putting the notice there and keeping notices off each other are only tested.
+
 The claims are in `site/src/rules`. The score's are in `layers.stet`, `thinning.stet`, `score.stet`
-and `playback.stet`, and editing's are in `rhythm.stet`, `steps.stet` and `rebarring.stet`.
+and `playback.stet`, editing's are in `rhythm.stet`, `steps.stet` and `rebarring.stet`, and the
+notices' are in `placing.stet`.
 
 These are **only tested**:
 
@@ -184,16 +185,22 @@ These are **only tested**:
 - That an interruption pauses the page, and loses or doubles no hit. `test/pausing.mjs` suspends
   Chromium's live sound, and stops a stand-in at random moments. No real phone call has been tried.
   It also checks that the room keeps turning with the sound after several presses at once.
+- That leaving the page pauses it, and loses or doubles no hit. `test/leaving.mjs` goes Back to a
+  page that Chromium has kept, and leaves a stand-in at random moments.
+- That a press in the room changes the table that it landed on, and no other, on drawn rings, bars
+  and paces. `test/fingertip.mjs` checks that a near miss still counts. Touch is only emulated.
 - The drawings and figures, including that the covers, chimes and chart show what's played, and
   that a lone layer is in view all its life.
 - That the small labels stand apart, and that each bar's tables fit the panel and the ring, on
   screens from 320 pixels wide. So are the card's size there, and that the ready-made buttons keep
-  still.
+  still. Very large text may scroll sideways.
+- That About opens at its title, and can be read and closed by keyboard.
 - Placing the card by mouse, touch and keyboard, and what the page says about it. The tests read the
   names that a screen reader is given, but no real one has been tried.
 - The synthesized sounds, and the surprises.
 - Links, and saving and sharing the tune and its steps. That includes random changes, Undos and
-  reloads in several tabs and on a friend's link. `test/storage.mjs` fills Chromium's real storage.
+  reloads in several tabs and on a friend's link, and that the notice names just what a link has
+  replaced. `test/storage.mjs` fills Chromium's real storage.
 
 **Nothing checks** whether the illusion fools your ear.
 
@@ -201,9 +208,11 @@ These are **only tested**:
 
 In `site/src`, `rules/` has plain functions, `state/` has the vars and the speaker, and `views/`
 has the markup. The page tests are beside `app.stet`. The scripts in `test/` are in JavaScript,
-since a page test can't hear Web Audio, refuse the clipboard or run short of room. To run one alone:
+since a page test can't hear Web Audio, refuse the clipboard, run short of room, come Back to a kept
+page or touch with a broad finger. To run one alone:
 `stet build && SITE=site/tmp/site test/speaker.mjs`.
 
 It uses Stet's look, icons, dialog, toasts and shortcuts. It leaves out extra/undo, whose steps
 can't be saved, extra/data_table, since the five layers are a row of buttons with nothing to sort or
-filter, and tooltips, since every control but the Undo and Redo arrows shows its name.
+filter, and tooltips, since every control but the Undo and Redo arrows shows its name. The toasts are
+placed by hand, since widgets/floating puts a popup beside an element, wherever that's scrolled to.
