@@ -49,7 +49,9 @@ pub WebUsher is Usher {
       spot = placing.spot_for(extent, screen, tables, placed)
       notice.style.set_property("inset", "{spot.top}px auto auto {spot.left}px")
       notice.style.set_property("z-index", "{age}")
-      placed.push(spot)
+
+      // A held key can make a hundred refusals, and most of them share a spot.
+      if not placed.has(spot) { placed.push(spot) }
     }
 
     true
