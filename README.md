@@ -157,8 +157,8 @@ These are **proved** of editing. That the page's controls use them correctly is 
   the nearest in its beat, and where pieces meet, one of the strongest is chosen. Choosing between
   equals, laying the chosen pieces, carrying the card and counting what came off are only tested.
 
-This is **proved** of the spot that's chosen for a notice: it's wholly on the screen if the notice is
-small enough, and it's clear of the box round the panel's tables if any spot on the screen is.
+This is **proved** of the spot that's chosen for a notice: it's wholly on the screen if the notice
+is small enough, and it's clear of the box round the panel's tables if any spot on the screen is.
 Measuring the page, putting the notice there and keeping notices off each other are only tested.
 
 The claims are in `site/src/rules`. The score's are in `layers.stet`, `thinning.stet`, `score.stet`
@@ -214,5 +214,6 @@ page or touch with a broad finger. To run one alone:
 
 It uses Stet's look, icons, dialog, toasts and shortcuts. It leaves out extra/undo, whose steps
 can't be saved, extra/data_table, since the five layers are a row of buttons with nothing to sort or
-filter, and tooltips, since every control but the Undo and Redo arrows shows its name. The toasts are
-placed by hand, since widgets/floating puts a popup beside an element, wherever that's scrolled to.
+filter, and tooltips, since every control but the Undo and Redo arrows shows its name. The toasts
+are placed without widgets/floating, which puts one box beside an anchor, since they keep to the
+screen's corners and off each other.

@@ -42,7 +42,7 @@ function check(title, steps) {
   })
 }
 
-check("after Back it's silent and still, until one press carries on", async (run, leaveAndReturn) => {
+check("after Back it's silent, until one press carries on", async (run, leaveAndReturn) => {
   await run(async () => {
     window.tap = eavesdrop()
     await click("Start the room")
@@ -87,7 +87,7 @@ check("notes that were ringing out don't sound after Back", async (run, leaveAnd
   })
 })
 
-check("wherever the page is left, it pauses, and no hit is lost or doubled", run => run(async () => {
+check("wherever it's left, it pauses, and no hit is lost or doubled", run => run(async () => {
   const sound = controlSound()
   const rehearsed = await rehearse(sound, 9)
 
