@@ -36,7 +36,6 @@ pub FakeSpeaker is Speaker {
     true
   }
 
-  fn rest(edit self) { @is_awake = false }
   fn now(self) -> F64 { @seconds() }
   fn heard_time(self) -> F64 { @seconds() }
 

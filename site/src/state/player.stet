@@ -100,8 +100,7 @@ task pause_when_interrupted {
 task pause_when_left {
   loop {
     await Window.wait_for(["pagehide"])
-    Speaker.rest()
-    pause_where_stopped()
+    if speaker.rest() { pause_where_stopped() }
   }
 }
 

@@ -8,9 +8,6 @@ pub port Speaker {
   // Returns false if this browser can't make sound. Browsers only allow it after a click or a key.
   wake() -> Bool
 
-  // Stops the sound and its clock, until the next `wake`.
-  rest()
-
   // The clock that cues go by, in seconds.
   now() -> F64
 
@@ -43,10 +40,6 @@ pub WebSpeaker is Speaker {
     speaker.built_rig = rig
     resume(rig.context)
     true
-  }
-
-  fn rest(self) {
-    if speaker.built_rig is some(rig) { suspend(rig.context) }
   }
 
   fn now(self) -> F64 {
@@ -87,6 +80,14 @@ action resume(context: AudioContext) {
   restart if running
 
   await context.resume()
+}
+
+// Stops the sound and its clock until the next `wake`. Returns false if there's no real sound. It
+// isn't in the port, since a page that's being left can't reach a test's fake.
+pub fn rest() -> Bool {
+  rig = @built_rig else return false
+  suspend(rig.context)
+  true
 }
 
 action suspend(context: AudioContext) {
