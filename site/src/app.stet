@@ -1,6 +1,7 @@
 import icons { Icon }
 import ./rules/speedometer
 import ./state/editor
+import ./state/hand
 import ./state/keys
 import ./state/player
 import ./state/speaker { Speaker, WebSpeaker }
@@ -15,7 +16,7 @@ import ./views/takeaway { Takeaway }
 with Speaker = WebSpeaker {}, Usher = WebUsher {}
 
 view Page() {
-  <main class="dark restaurant" on.keydown={keys.press(event)}>
+  <main class="dark restaurant" on.keydown={keys.press(event)} on.pointerdown={hand.land_on(none)}>
     <header>
       <h1>"The " <em>"Ever Faster"</em> " Restaurant"</h1>
       <p>"A rhythm that speeds up all night, and never gets any faster."</p>

@@ -141,3 +141,17 @@ test "a finger that lands between tables changes none, whichever arrives or was 
     expect laid_tables(tab).all(name => name.ends_with("strong plate"))
   }
 }
+
+test "a tap that lands outside the room and ends in it doesn't press the table last touched" {
+  set_time_limit(120s)
+  tab = open_phone(390, 844)
+  (x, y) = middle_of(tab, "violet", 11)
+  tab.finger_down(css(".floor"), x, y)
+  tab.cancel_touch()
+
+  // The room gets the end of a tap if what was landed on, such as a notice, moves off it meanwhile.
+  tab.finger_down(css("h1"), 5.0, 5.0)
+  tab.fire_event(css(".room"), "mousedown")
+  tab.finger_up()
+  expect tab.is_disabled("Undo")
+}

@@ -97,7 +97,7 @@ view DiningTable(bar: Bar, place: Place, setting: Setting?, is_skipped: Bool, is
     on.pointerdown={
       hand.land_on(place)
 
-      // Otherwise the room would take it for a landing on the floor.
+      // Otherwise the page would take it for a landing somewhere else.
       event.stop_propagation()
     }
   >

@@ -10,11 +10,7 @@ import ./tableware { Cloche }
 // may begin a scroll, so the mousedown says whether it's pressed. It comes at once for a mouse, and
 // only after a tap for a finger.
 pub view Room() {
-  <div
-    class="room"
-    on.pointerdown={hand.land_on(none)}
-    on.mousedown={if event.button == 0 { hand.press_where_landed() }}
-  >
+  <div class="room" on.mousedown={if event.button == 0 { hand.press_where_landed() }}>
     <Skyline/>
     <svg class="floor" viewBox="-500 -500 1000 1000" role="img" aria-label="The dining room">
       <defs>
