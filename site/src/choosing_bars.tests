@@ -1,11 +1,11 @@
 // Changing the bar, and keeping it through saves, tabs, links and Undo.
 import test_tabs { BrowserTab, css, open_blank_tab, open_tab }
-import ./editing { laid_tables }
-import ./keeping { choices, march_link }
-import ./listening { Ear, FakeSpeaker }
 import ./state/speaker { Speaker }
-import ./undoing { open_and_click }
-import ./ushering { IdleUsher }
+import ./support/fake_speaker { Ear, FakeSpeaker }
+import ./support/idle_usher { IdleUsher }
+import ./support/opening { open_and_click, open_over_havana }
+import ./support/readings { choices, laid_tables }
+import ./support/tunes { march_link }
 import ./views/notices { Usher }
 
 with test_tabs, Speaker, Ear = FakeSpeaker(), Usher = IdleUsher {}
@@ -91,13 +91,6 @@ fn link_to_one_glass(beats: Int, tables_per_beat: Int) -> Text {
   tab.click("Copy a link")
   link = tab.copied() else panic("nothing was copied")
   "/?{link.cut('?').1 else panic("the link has no tune")}"
-}
-
-pub fn open_over_havana(link: Str) -> BrowserTab {
-  friend = open_tab("/", browser: "phone")
-  friend.click("Havana")
-  friend.visit(link)
-  friend
 }
 
 test "links tell the three bars of twelve tables apart, and warn if they're cut short" {

@@ -1,20 +1,14 @@
-import test_tabs { BrowserTab, css, open_tab }
-import ./listening { Ear, FakeSpeaker, expect_same, listen, undisturbed }
+import test_tabs { css, open_tab }
 import ./rules/menu { Dish }
 import ./rules/score { Tune }
 import ./state/speaker { Speaker }
-import ./ushering { IdleUsher }
+import ./support/controls { table_button }
+import ./support/fake_speaker { Ear, FakeSpeaker, expect_same, listen, undisturbed }
+import ./support/idle_usher { IdleUsher }
+import ./support/readings { laid_tables }
 import ./views/notices { Usher }
 
 with test_tabs, Speaker, Ear = FakeSpeaker(), Usher = IdleUsher {}
-
-pub fn table_button(number: Int) -> Text { css(".tables [data-table='{number}']") }
-
-pub fn laid_tables(tab: BrowserTab) -> List<Text> {
-  names =
-    List.filled_by(tab.count(css(".tables button")), index => tab.name_of(table_button(index + 1)))
-  names.filter(name => not name.ends_with("bare"))
-}
 
 test "pieces are laid, softened and cleared, in every ring of the room" {
   tab = open_tab("/")

@@ -1,8 +1,6 @@
 // Random runs of pauses, changes and reveals, against a plain record of what should be playing.
 import random
 import test_tabs { BrowserTab, css, open_tab, wait }
-import ./listening { Ear, FakeSpeaker, expect_same, first_note }
-import ./reserving { reserve }
 import ./rules/bar { Beats, TablesPerBeat }
 import ./rules/layers { Layer, Pace }
 import ./rules/menu { Dish }
@@ -12,7 +10,9 @@ import ./rules/rebarring
 import ./rules/score { Tune }
 import ./rules/thinning { HitLimit }
 import ./state/speaker { Speaker }
-import ./ushering { IdleUsher }
+import ./support/controls { reserve }
+import ./support/fake_speaker { Ear, FakeSpeaker, expect_same, first_note }
+import ./support/idle_usher { IdleUsher }
 import ./views/notices { Usher }
 
 with test_tabs, Speaker, Ear = FakeSpeaker(), Usher = IdleUsher {}

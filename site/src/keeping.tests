@@ -1,15 +1,10 @@
 import test_tabs { BrowserTab, css, open_blank_tab, open_tab, wait }
-import ./ushering { IdleUsher }
+import ./support/idle_usher { IdleUsher }
+import ./support/readings { choices }
+import ./support/tunes { march, march_link }
 import ./views/notices { Usher }
 
 with test_tabs, Usher = IdleUsher {}
-
-pub const march = "p3--f1--s2--f1--p3--f1--s2--f1--.frantic.4"
-pub const march_link = "/?tune={march}"
-
-pub fn choices(tab: BrowserTab) -> List<Text> {
-  tab.texts(css(".dishes [aria-pressed=true], .paces [aria-pressed=true], .motor b"))
-}
 
 fn order_the_march(tab: BrowserTab) {
   tab.click("Waiter's march")

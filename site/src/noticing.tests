@@ -1,10 +1,10 @@
 // Where notices appear.
 import random
 import test_tabs { BoundingBox, BrowserTab, css, open_tab, wait }
-import ./editing { table_button }
-import ./listening { Ear, FakeSpeaker }
 import ./state/speaker { Speaker }
-import ./tapping { open_phone }
+import ./support/controls { table_button }
+import ./support/fake_speaker { Ear, FakeSpeaker }
+import ./support/opening { open_phone }
 
 with test_tabs, Speaker, Ear = FakeSpeaker()
 

@@ -1,21 +1,18 @@
-import test_tabs { BrowserTab, css, open_tab, wait }
-import ./listening { Ear, FakeSpeaker, doze, expect_same, first_note, listen, undisturbed }
-import ./rules/menu { Dish }
+import test_tabs { css, open_tab, wait }
 import ./rules/mixing { expect_loop_of }
 import ./rules/playback { Cue }
 import ./rules/score { Tune }
 import ./state/speaker { Speaker }
-import ./ushering { IdleUsher }
+import ./support/controls { download_loop }
+import ./support/fake_speaker {
+  Ear, FakeSpeaker, doze, expect_same, first_note, listen, undisturbed,
+}
+import ./support/idle_usher { IdleUsher }
+import ./support/readings { ring_transform }
+import ./support/tunes { house }
 import ./views/notices { Usher }
 
 with test_tabs, Speaker, Ear = FakeSpeaker(), Usher = IdleUsher {}
-
-const house = Tune { rhythm: Dish.house.rhythm() }
-
-pub fn ring_transform(tab: BrowserTab, layer: Str) -> Text {
-  parts = [css(".ring[data-layer={layer}]"), css("[data-layer={layer}] .turntable")]
-  parts.filter_map(part => tab.attribute(part, "transform")).join(" ")
-}
 
 test "the page is silent until it's started, and then plays on past a doubling" {
   tab = open_tab("/")
@@ -214,18 +211,6 @@ test "a ring is dark as it enters, and fully lit in the middle" {
   rings = ["amber", "rose", "violet", "sky", "jade"].map(name => css(".ring[data-layer={name}]"))
   expect rings.filter_map(ring => tab.attribute(ring, "opacity"))
     == ["0.00", "0.83", "1.00", "1.00", "0.83"]
-}
-
-pub fn download_loop(tab: BrowserTab) -> List<F64> {
-  tab.click("Download a loop")
-  wait(100ms)
-  bytes = tab.downloads()[0].body
-  var samples = List<F64>()
-  for at in 44..bytes.size by 2 {
-    samples.push(F64(i16.wrap(bytes.le16(at) else panic("half a sample"))) / 32_767.0)
-  }
-
-  samples
 }
 
 test "the downloaded loop has what the page plays, even while one layer is being heard alone" {

@@ -1,11 +1,12 @@
 // What's heard and shown in bars other than 4 beats of 4.
 import test_tabs { BrowserTab, css, open_tab }
-import ./listening { Ear, FakeSpeaker, expect_same, first_note, listen }
-import ./playing { download_loop, ring_transform }
 import ./rules/mixing { expect_loop_of }
 import ./rules/playback { Cue }
 import ./state/speaker { Speaker }
-import ./ushering { IdleUsher }
+import ./support/controls { download_loop }
+import ./support/fake_speaker { Ear, FakeSpeaker, expect_same, first_note, listen }
+import ./support/idle_usher { IdleUsher }
+import ./support/readings { all_tables, ring_transform, tables_with }
 import ./views/notices { Usher }
 
 with test_tabs, Speaker, Ear = FakeSpeaker(), Usher = IdleUsher {}
@@ -68,14 +69,6 @@ test "a waltz's chime is drawn round the table that was just struck" {
   chime = tab.attribute(css("[data-layer=violet] .chime"), "transform") else ""
   expect chime == tab.attribute(css("[data-layer=violet] [data-table='3']"), "transform")
   expect chime.starts_with("rotate(120")
-}
-
-const all_tables = List.filled_by(28, place => place + 1)
-
-pub fn tables_with(tab: BrowserTab, layer: Str, part: Str) -> List<Int> {
-  all_tables.filter(
-    number => tab.count(css("[data-layer={layer}] [data-table='{number}'] {part}")) == 1
-  )
 }
 
 test "a bare ring has a rug where each beat begins, and table 1's is its own" {

@@ -1,14 +1,13 @@
 // What's heard and revealed while a table is reserved.
 import test_tabs { css }
-import ./editing { table_button }
-import ./listening { Ear, FakeSpeaker, first_note, listen }
-import ./playing { download_loop }
-import ./playing_bars { tables_with }
-import ./reserving { open_crowded, reserve }
 import ./rules/mixing { expect_loop_of }
 import ./rules/playback { Cue }
 import ./state/speaker { Speaker }
-import ./ushering { IdleUsher }
+import ./support/controls { download_loop, reserve, table_button }
+import ./support/fake_speaker { Ear, FakeSpeaker, first_note, listen }
+import ./support/idle_usher { IdleUsher }
+import ./support/opening { open_crowded }
+import ./support/readings { tables_with }
 import ./views/notices { Usher }
 
 with test_tabs, Speaker, Ear = FakeSpeaker(), Usher = IdleUsher {}

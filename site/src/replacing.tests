@@ -1,17 +1,17 @@
 // What the page says when a friend's link replaces your saved tune.
 import random
 import test_tabs { BrowserTab, css, open_tab, wait }
-import ./editing { table_button }
-import ./keeping { choices, march }
-import ./listening { Ear, FakeSpeaker }
-import ./reserving { reserve }
 import ./rules/rhythm { Rhythm }
 import ./rules/score { Tune }
 import ./rules/ticket
 import ./state/speaker { Speaker }
-import ./tabs { make, random_change, random_tune, saved }
-import ./undoing { open_and_click }
-import ./ushering { IdleUsher }
+import ./support/changes { make, random_change, random_tune }
+import ./support/controls { reserve, table_button }
+import ./support/fake_speaker { Ear, FakeSpeaker }
+import ./support/idle_usher { IdleUsher }
+import ./support/opening { open_and_click }
+import ./support/readings { all_replaced, choices, notices_shown, saved }
+import ./support/tunes { march }
 import ./views/notices { Usher }
 
 with test_tabs, Speaker, Ear = FakeSpeaker(), Usher = IdleUsher {}
@@ -20,13 +20,6 @@ const house_tables = "p3--f1w2s3--t2f1p2--p3w1s3--w2f1"
 
 const both_settings =
   "This replaces your doubling time of 32 s and your limit of 16. " + "Undo won't bring them back."
-
-pub fn all_replaced(seconds: Int, limit: Int) -> Text {
-  "This replaces your saved rhythm, your doubling time of {seconds} s and your limit of {limit}. "
-    + "Undo twice to get just the rhythm back."
-}
-
-fn notices(tab: BrowserTab) -> List<Text> { tab.texts(css(".toast span")) }
 
 fn open_over_my_settings(tune: Str) -> BrowserTab {
   tab = open_and_click(["32 s"])
@@ -38,7 +31,7 @@ fn open_over_my_settings(tune: Str) -> BrowserTab {
 test "taking a link's card off names the two settings that it replaces, and not your rhythm" {
   tab = open_over_my_settings("r11_{house_tables}.frantic.3")
   reserve(tab, 11)
-  expect notices(tab) == [both_settings]
+  expect notices_shown(tab) == [both_settings]
   tab.reload()
   expect choices(tab) == ["House special", "8 s", "3 hits a second"]
 }
@@ -46,7 +39,7 @@ test "taking a link's card off names the two settings that it replaces, and not 
 test "a link to your own rhythm names the two settings, and Undo leaves them alone" {
   tab = open_over_my_settings("{house_tables}.frantic.3")
   tab.click(table_button(2))
-  expect notices(tab) == [both_settings]
+  expect notices_shown(tab) == [both_settings]
   tab.click("Undo")
   expect choices(tab) == ["House special", "8 s", "3 hits a second"]
 }
@@ -61,7 +54,7 @@ test "one notice names your rhythm and your limit, and only promises the rhythm 
   )
   tab = open_over_my_settings("3x2_p3--w2--w2f1.leisurely.{limit}")
   tab.click(table_button(2))
-  expect notices(tab) == [told]
+  expect notices_shown(tab) == [told]
   for _ in 0..2 { tab.click("Undo") }
   expect choices(tab) == ["House special", "32 s", "{limit} hits a second"]
 }
@@ -69,13 +62,13 @@ test "one notice names your rhythm and your limit, and only promises the rhythm 
 test "with nothing saved, a link replaces nothing" {
   tab = open_tab("/?tune=3x2_p3--w2--w2f1.leisurely.3")
   tab.click(table_button(2))
-  expect notices(tab) == []
+  expect notices_shown(tab) == []
 }
 
 // Holds the notice to what became of the saved tune, and tries any promise that it makes.
 fn expect_told_truly(tab: BrowserTab, mine: Tune, linked: Rhythm) -> Text {
   now = saved(tab) else panic("the saved tune can't be read")
-  about_it = notices(tab).filter(notice => notice.contains("replaces"))
+  about_it = notices_shown(tab).filter(notice => notice.contains("replaces"))
   expect about_it.size <= 1
   told = about_it.join("")
   expect told.contains("doubling time") == (now.pace != mine.pace)
@@ -115,7 +108,8 @@ test "whatever a link replaces is named, nothing else is, and Undo does as the n
     if rng.below(3) == 0 { mine.rhythm = linked }
     tab.store(:local, "tune", ticket.write(mine), is_heard: rng.below(2) == 0)
     while theirs.rhythm == linked {
-      expect saved(tab) == mine and not notices(tab).any(notice => notice.contains("replaces"))
+      expect saved(tab) == mine
+        and not notices_shown(tab).any(notice => notice.contains("replaces"))
       make(random_change(edit rng), tab, edit theirs)
     }
 
@@ -143,5 +137,5 @@ test "a notice of all three parts outlasts the ordinary ones, so that it can be 
   for beats in [3, 2] { tab.click("{beats} beats") }
   for count in [3, 2] { tab.click("{count} tables to a beat") }
   wait(10s)
-  expect notices(tab) == [all_replaced(32, 16)]
+  expect notices_shown(tab) == [all_replaced(32, 16)]
 }

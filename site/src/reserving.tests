@@ -1,32 +1,15 @@
 // Placing the "Reserved" card, and keeping it through changes, saves, tabs, links and Undo.
 import test_tabs { BrowserTab, css, open_blank_tab, open_tab }
-import ./choosing_bars { open_over_havana }
-import ./editing { laid_tables, table_button }
-import ./keeping { choices }
-import ./listening { Ear, FakeSpeaker }
-import ./playing_bars { tables_with }
-import ./replacing { all_replaced }
 import ./rules/layers { Layer }
 import ./state/speaker { Speaker }
-import ./undoing { open_and_click }
-import ./ushering { IdleUsher }
+import ./support/controls { press_with, reserve, table_button }
+import ./support/fake_speaker { Ear, FakeSpeaker }
+import ./support/idle_usher { IdleUsher }
+import ./support/opening { open_and_click, open_crowded, open_over_havana }
+import ./support/readings { all_replaced, choices, laid_tables, tables_with }
 import ./views/notices { Usher }
 
 with test_tabs, Speaker, Ear = FakeSpeaker(), Usher = IdleUsher {}
-
-pub fn open_crowded() -> BrowserTab {
-  tab = open_and_click(["8 s"])
-  tab.set_frame_rate(1)
-  tab.type(css("[type=range]"), "3")
-  tab
-}
-
-pub fn press_with(tab: BrowserTab, tool: Str, number: Int) {
-  tab.click(tool)
-  tab.click(table_button(number))
-}
-
-pub fn reserve(tab: BrowserTab, number: Int) { press_with(tab, "Reserved card", number) }
 
 // The panel, every ring and a screen reader all have to agree.
 fn expect_card_on(tab: BrowserTab, card: Int?) {

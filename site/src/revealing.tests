@@ -1,16 +1,13 @@
 import math { tau }
 import test_tabs { BrowserTab, css, open_tab }
-import ./listening { Ear, FakeSpeaker, expect_same, first_note, listen, undisturbed }
 import ./rules/layers { Layer }
-import ./rules/menu { Dish }
-import ./rules/score { Tune }
 import ./state/speaker { Speaker }
-import ./ushering { IdleUsher }
+import ./support/fake_speaker { Ear, FakeSpeaker, expect_same, first_note, listen, undisturbed }
+import ./support/idle_usher { IdleUsher }
+import ./support/tunes { house }
 import ./views/notices { Usher }
 
 with test_tabs, Speaker, Ear = FakeSpeaker(), Usher = IdleUsher {}
-
-const house = Tune { rhythm: Dish.house.rhythm() }
 
 test "the reveal gives each layer's tempo, volume and hits" {
   tab = open_tab("/")

@@ -1,25 +1,16 @@
 // Fingers on the room, whose tables move on between a finger's landing and its lifting.
 import math { tau }
 import random
-import test_tabs { BrowserTab, css, open_blank_tab }
-import ./editing { laid_tables }
-import ./keeping { choices }
-import ./listening { Ear, FakeSpeaker, doze }
+import test_tabs { BrowserTab, css }
 import ./rules/layers { Layer }
 import ./rules/ticket
-import ./tabs { random_tune, saved }
 import ./state/speaker { Speaker }
+import ./support/changes { random_tune }
+import ./support/fake_speaker { Ear, FakeSpeaker, doze }
+import ./support/opening { open_phone }
+import ./support/readings { choices, laid_tables, saved }
 
 with test_tabs, Speaker, Ear = FakeSpeaker()
-
-pub fn open_phone(width: Int, height: Int, address: Str = "/") -> BrowserTab {
-  tab = open_blank_tab()
-  tab.add_touch_screen()
-  tab.resize(width, height)
-  tab.set_frame_rate(20)
-  tab.visit(address)
-  tab
-}
 
 // The middle of a table in the room, in the floor's own units.
 fn middle_of(tab: BrowserTab, layer: Str, number: Int) -> (F64, F64) {

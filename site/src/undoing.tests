@@ -1,20 +1,14 @@
 // Undo's and Redo's steps, across reloads, tabs and links.
 import test_tabs { BrowserTab, css, open_blank_tab, open_tab }
-import ./editing { laid_tables }
-import ./keeping { choices, march, march_link }
-import ./listening { Ear, FakeSpeaker }
-import ./replacing { all_replaced }
 import ./state/speaker { Speaker }
-import ./ushering { IdleUsher }
+import ./support/fake_speaker { Ear, FakeSpeaker }
+import ./support/idle_usher { IdleUsher }
+import ./support/opening { open_and_click }
+import ./support/readings { all_replaced, choices, laid_tables }
+import ./support/tunes { march, march_link }
 import ./views/notices { Usher }
 
 with test_tabs, Speaker, Ear = FakeSpeaker(), Usher = IdleUsher {}
-
-pub fn open_and_click(labels: [Str]) -> BrowserTab {
-  tab = open_tab("/")
-  for label in labels { tab.click(label) }
-  tab
-}
 
 // Presses Undo or Redo until it's disabled, and lists the ready-made rhythms that it gives.
 fn walk(tab: BrowserTab, button: Str) -> List<Text> {

@@ -1,5 +1,5 @@
 // An usher for the page tests that don't look at where a notice is, so that they need no layout.
-import ./views/notices { Usher }
+import ../views/notices { Usher }
 
 pub data IdleUsher {}
 

@@ -1,8 +1,8 @@
 // A speaker for page tests, which remembers what it was asked to play.
 import test_tabs { wait }
-import ./rules/playback { Cue, Playback }
-import ./rules/score { Tune }
-import ./state/speaker { Speaker }
+import ../rules/playback { Cue, Playback }
+import ../rules/score { Tune }
+import ../state/speaker { Speaker }
 
 pub port Ear {
   // The cues that have started, and weren't taken back first.

@@ -1,0 +1,24 @@
+// Ways to work the page's controls.
+import test_tabs { BrowserTab, css, wait }
+
+pub fn table_button(number: Int) -> Text { css(".tables [data-table='{number}']") }
+
+pub fn press_with(tab: BrowserTab, tool: Str, number: Int) {
+  tab.click(tool)
+  tab.click(table_button(number))
+}
+
+pub fn reserve(tab: BrowserTab, number: Int) { press_with(tab, "Reserved card", number) }
+
+// Returns the loop's samples.
+pub fn download_loop(tab: BrowserTab) -> List<F64> {
+  tab.click("Download a loop")
+  wait(100ms)
+  bytes = tab.downloads()[0].body
+  var samples = List<F64>()
+  for at in 44..bytes.size by 2 {
+    samples.push(F64(i16.wrap(bytes.le16(at) else panic("half a sample"))) / 32_767.0)
+  }
+
+  samples
+}
