@@ -1,5 +1,6 @@
 // These run with the browser's own audio. The other page tests listen through a fake speaker.
-import test_tabs { css, open_blank_tab, open_tab, wait }
+import test_tabs { css, open_tab, wait }
+import ./support/opening { open_phone }
 
 with test_tabs
 
@@ -37,10 +38,7 @@ test "the keys that About lists all work" {
 
 test "on a small phone the page fits, and a tap lays a piece but a scroll doesn't" {
   set_time_limit(120s)
-  tab = open_blank_tab()
-  tab.add_touch_screen()
-  tab.resize(320, 640)
-  tab.visit("/")
+  tab = open_phone(320, 640)
   bare_table = css("[data-layer=rose] [data-table='6']")
   tab.tap(bare_table)
   expect tab.is_visible("Table 6: strong wine glass")

@@ -1,6 +1,7 @@
 // Changing the bar, and keeping it through saves, tabs, links and Undo.
 import test_tabs { BrowserTab, css, open_blank_tab, open_tab }
 import ./state/speaker { Speaker }
+import ./support/controls { choose_bar }
 import ./support/fake_speaker { Ear, FakeSpeaker }
 import ./support/idle_usher { IdleUsher }
 import ./support/opening { open_and_click, open_over_havana }
@@ -82,12 +83,9 @@ test "a ready-made rhythm brings its own bar, and a surprise keeps that" {
 }
 
 fn link_to_one_glass(beats: Int, tables_per_beat: Int) -> Text {
-  tab = open_and_click([
-    "Clear all",
-    "{beats} beats",
-    "{tables_per_beat} tables to a beat",
-    "Table 1: bare",
-  ])
+  tab = open_and_click(["Clear all"])
+  choose_bar(tab, beats, tables_per_beat)
+  tab.click("Table 1: bare")
   tab.click("Copy a link")
   link = tab.copied() else panic("nothing was copied")
   "/?{link.cut('?').1 else panic("the link has no tune")}"

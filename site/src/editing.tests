@@ -6,6 +6,7 @@ import ./support/controls { table_button }
 import ./support/fake_speaker { Ear, FakeSpeaker, expect_same, listen, undisturbed }
 import ./support/idle_usher { IdleUsher }
 import ./support/readings { laid_tables }
+import ./support/tunes { house }
 import ./views/notices { Usher }
 
 with test_tabs, Speaker, Ear = FakeSpeaker(), Usher = IdleUsher {}
@@ -65,7 +66,7 @@ test "a change is heard at once, without the room missing a step" {
   listen(2s)
   tab.click("Havana")
   listen(2s)
-  before = undisturbed(Tune { rhythm: Dish.house.rhythm() }, 2.06)
+  before = undisturbed(house, 2.06)
   after = undisturbed(Tune { rhythm: Dish.clave.rhythm() }, 4.0).filter(cue => cue.time >= 2.06)
   expect_same(Ear.heard(), before + after)
 }

@@ -10,9 +10,10 @@ import ./rules/rebarring
 import ./rules/score { Tune }
 import ./rules/thinning { HitLimit }
 import ./state/speaker { Speaker }
-import ./support/controls { reserve }
+import ./support/controls { reserve, slide_limit }
 import ./support/fake_speaker { Ear, FakeSpeaker, expect_same, first_note }
 import ./support/idle_usher { IdleUsher }
+import ./support/tunes { house }
 import ./views/notices { Usher }
 
 with test_tabs, Speaker, Ear = FakeSpeaker(), Usher = IdleUsher {}
@@ -77,7 +78,7 @@ fn take_step(tab: BrowserTab, edit model: Model, step: Step) {
       model.tune.pace = pace
     }
     :limit(limit) => {
-      tab.type(css("[type=range]"), "{limit}")
+      slide_limit(tab, limit)
       model.tune.limit = limit
     }
     :solo(layer) => {
@@ -97,7 +98,7 @@ test "whatever a diner does, the music carries on from where it had got to" {
   tab.set_frame_rate(1)
   tab.click("Reveal the trick")
 
-  var model = Model { tune: Tune { rhythm: Dish.house.rhythm() }, mix: :alone(:violet) }
+  var model = Model { tune: house, mix: :alone(:violet) }
   var time = first_note, progress = 0.0, expected = List<Cue>()
   var rng = random.new(each(0..8))
   for _ in 0..40 {

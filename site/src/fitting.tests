@@ -2,6 +2,7 @@
 import math { pi }
 import test_tabs { BoundingBox, BrowserTab, css, open_tab }
 import ./rules/menu { Dish }
+import ./support/controls { choose_bar }
 
 with test_tabs
 
@@ -37,7 +38,7 @@ test "in every bar, a beat keeps to one row, and no table is smaller than it was
   tab.click("Clear all")
   for beats in 2..=7 {
     for count in 2..=4 {
-      for label in ["{beats} beats", "{count} tables to a beat"] { tab.click(label) }
+      choose_bar(tab, beats, count)
       tables = tab.bounding_boxes(css(".beat svg"))
       expect tab.count(css(".beat")) == beats and tables.size == beats * count
       for place, found in tables {
@@ -56,7 +57,7 @@ test "in every bar, a table in the room keeps to its own slice of the ring, chai
   tab.click("Clear all")
   for beats in 2..=7 {
     for count in 2..=4 {
-      for label in ["{beats} beats", "{count} tables to a beat"] { tab.click(label) }
+      choose_bar(tab, beats, count)
       hub = tab.bounding_box(css(".hub"))
 
       // Table 1 stands upright, above the hub.

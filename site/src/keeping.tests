@@ -1,4 +1,5 @@
 import test_tabs { BrowserTab, css, open_blank_tab, open_tab, wait }
+import ./support/controls { slide_limit }
 import ./support/idle_usher { IdleUsher }
 import ./support/readings { choices }
 import ./support/tunes { march, march_link }
@@ -9,7 +10,7 @@ with test_tabs, Usher = IdleUsher {}
 fn order_the_march(tab: BrowserTab) {
   tab.click("Waiter's march")
   tab.click("8 s")
-  tab.type(css("[type=range]"), "4")
+  slide_limit(tab, 4)
 }
 
 test "a tune outlasts a reload" {

@@ -1,11 +1,10 @@
 import test_tabs { css, open_tab, wait }
 import ./rules/mixing { expect_loop_of }
-import ./rules/playback { Cue }
 import ./rules/score { Tune }
 import ./state/speaker { Speaker }
-import ./support/controls { download_loop }
+import ./support/controls { download_loop, slide_limit }
 import ./support/fake_speaker {
-  Ear, FakeSpeaker, doze, expect_same, first_note, listen, undisturbed,
+  Ear, FakeSpeaker, doze, expect_same, heard_for, listen, undisturbed,
 }
 import ./support/idle_usher { IdleUsher }
 import ./support/readings { ring_transform }
@@ -85,7 +84,7 @@ test "a change at the very instant of a hit neither repeats it nor loses it" {
   wait(each(0ms, 230ms, 7970ms))
   tab.click("Start the room")
   listen(8s)
-  tab.type(css("[type=range]"), "8")
+  slide_limit(tab, 8)
   listen(250ms)
 
   // Only a layer that's just entering is silent, so there's one such hit in each doubling.
@@ -146,7 +145,7 @@ test "tightening the limit in the middle drops hits, and shifts none" {
   tab = open_tab("/")
   tab.click("Start the room")
   listen(1s)
-  tab.type(css("[type=range]"), "3")
+  slide_limit(tab, 3)
   listen(2s)
   expect tab.is_visible("3 hits a second")
   after = undisturbed(Tune { ..house, limit: 3 }, 3.0).filter(cue => cue.time >= 1.06)
@@ -218,13 +217,10 @@ test "the downloaded loop has what the page plays, even while one layer is being
   tab = open_tab("/")
   tab.set_frame_rate(1)
   for choice in ["Dinner rush", "8 s"] { tab.click(choice) }
-  tab.type(css("[type=range]"), "5")
+  slide_limit(tab, 5)
   tab.click("Start the room")
   listen(9s)
-  played = Ear.heard()
-    .map(cue => Cue { ..cue, time: cue.time - first_note })
-    .filter(cue => cue.time < 7.999)
-
+  played = heard_for(8.0)
   tab.click("Reveal the trick")
   expect_loop_of(played, download_loop(tab), 7)
 }

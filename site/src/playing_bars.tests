@@ -1,10 +1,9 @@
 // What's heard and shown in bars other than 4 beats of 4.
 import test_tabs { BrowserTab, css, open_tab }
 import ./rules/mixing { expect_loop_of }
-import ./rules/playback { Cue }
 import ./state/speaker { Speaker }
-import ./support/controls { download_loop }
-import ./support/fake_speaker { Ear, FakeSpeaker, expect_same, first_note, listen }
+import ./support/controls { choose_bar, download_loop, slide_limit }
+import ./support/fake_speaker { Ear, FakeSpeaker, expect_same, heard_for, listen }
 import ./support/idle_usher { IdleUsher }
 import ./support/readings { all_tables, ring_transform, tables_with }
 import ./views/notices { Usher }
@@ -14,22 +13,13 @@ with test_tabs, Speaker, Ear = FakeSpeaker(), Usher = IdleUsher {}
 fn lay_glasses(beats: Int, tables_per_beat: Int, numbers: [Int]) -> BrowserTab {
   tab = open_tab("/")
   tab.set_frame_rate(1)
-  for label in ["Clear all", "{beats} beats", "{tables_per_beat} tables to a beat"] {
-    tab.click(label)
-  }
-
+  tab.click("Clear all")
+  choose_bar(tab, beats, tables_per_beat)
   for number in numbers { tab.click("Table {number}: bare") }
   tab
 }
 
-// What was heard in a doubling of 16 seconds, timed from its start.
-fn heard_in(doubling: Int) -> List<Cue> {
-  Ear.heard()
-    .map(cue => Cue { ..cue, time: cue.time - first_note - 16.0 * F64(doubling) })
-    .filter(cue => -0.001 < cue.time < 15.999)
-}
-
-fn times_struck() -> List<Text> { heard_in(0).map(cue => cue.time.to_fixed(3)) }
+fn times_struck() -> List<Text> { heard_for(16.0).map(cue => cue.time.to_fixed(3)) }
 
 test "a waltz doesn't limp, and its tempos count three beats" {
   tab = lay_glasses(3, 2, [1, 3, 5])
@@ -48,17 +38,17 @@ test "a waltz has the same 175 hits in each doubling, and in its loop" {
   tab = lay_glasses(3, 2, [1, 3, 5])
   tab.click("Start the room")
   listen(33s)
-  expect heard_in(0).size == 175
+  expect heard_for(16.0).size == 175
 
   // Notes that share an instant come in no special order, but each has a pan of its own.
   expect_same(
-    heard_in(1).sorted_by(cue => cue.note.pan),
-    heard_in(0).sorted_by(cue => cue.note.pan),
+    heard_for(16.0, from: 16.0).sorted_by(cue => cue.note.pan),
+    heard_for(16.0).sorted_by(cue => cue.note.pan),
   )
 
   samples = download_loop(tab)
   expect samples.size == 16 * 44_100
-  expect_loop_of(heard_in(0), samples, 31)
+  expect_loop_of(heard_for(16.0), samples, 31)
 }
 
 test "a waltz's chime is drawn round the table that was just struck" {
@@ -84,12 +74,12 @@ test "with 28 pieces and a tight limit, even the slowest layer is thinned" {
   set_time_limit(120s)
   tab = lay_glasses(7, 4, all_tables)
   for label in ["8 s", "Reveal the trick"] { tab.click(label) }
-  tab.type(css("[type=range]"), "3")
+  slide_limit(tab, 3)
   expect tab.texts(css(".tempo")) == ["36 bpm", "73 bpm", "146 bpm", "291 bpm", "582 bpm"]
   expect tab.texts(css(".kept")) == [17, 11, 6, 3, 2].map(hits => "{hits}/28 hits")
   expect tables_with(tab, "amber", ".piece").count(number => number % 2 == 1) == 14
   expect tables_with(tab, "violet", ".piece") == [1, 9, 13, 17, 21, 25]
-  tab.type(css("[type=range]"), "5")
+  slide_limit(tab, 5)
   expect tab.texts(css(".kept")) == [28, 19, 11, 6, 3].map(hits => "{hits}/28 hits")
 }
 

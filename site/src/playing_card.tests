@@ -4,20 +4,13 @@ import ./rules/mixing { expect_loop_of }
 import ./rules/playback { Cue }
 import ./state/speaker { Speaker }
 import ./support/controls { download_loop, reserve, table_button }
-import ./support/fake_speaker { Ear, FakeSpeaker, first_note, listen }
+import ./support/fake_speaker { Ear, FakeSpeaker, heard_for, listen }
 import ./support/idle_usher { IdleUsher }
 import ./support/opening { open_crowded }
 import ./support/readings { tables_with }
 import ./views/notices { Usher }
 
 with test_tabs, Speaker, Ear = FakeSpeaker(), Usher = IdleUsher {}
-
-// These are timed from the start of the sound.
-fn heard_before(seconds: F64) -> List<Cue> {
-  Ear.heard()
-    .map(cue => Cue { ..cue, time: cue.time - first_note })
-    .filter(cue => cue.time < seconds - 0.001)
-}
 
 // The table that's at the spoon then, in a bar of 16. A note's pan gives its layer's age.
 fn table_struck(cue: Cue) -> Int {
@@ -35,7 +28,7 @@ test "a reserved plate outlasts even table 1, and each layer has as many hits as
 
   tab.click(css("button[data-layer=jade]"))
   listen(2250ms)
-  expect heard_before(2.0).map(cue => (table_struck(cue), cue.time.to_fixed(3)))
+  expect heard_for(2.0).map(cue => (table_struck(cue), cue.time.to_fixed(3)))
     == [(1, "0.000"), (11, "0.442"), (11, "1.116"), (11, "1.753")]
 }
 
@@ -46,7 +39,7 @@ test "a doubling, its loop and the chart have 86 hits, and the card gives table 
   if has_card { reserve(tab, 11) }
   tab.click("Start the room")
   listen(8250ms)
-  heard = heard_before(8.0)
+  heard = heard_for(8.0)
   expect heard.size == 86 and heard.count(cue => table_struck(cue) == 11) == turns_struck
   expect_loop_of(heard, download_loop(tab), 31)
 

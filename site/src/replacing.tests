@@ -1,12 +1,12 @@
 // What the page says when a friend's link replaces your saved tune.
 import random
-import test_tabs { BrowserTab, css, open_tab, wait }
+import test_tabs { BrowserTab, open_tab, wait }
 import ./rules/rhythm { Rhythm }
 import ./rules/score { Tune }
 import ./rules/ticket
 import ./state/speaker { Speaker }
 import ./support/changes { make, random_change, random_tune }
-import ./support/controls { reserve, table_button }
+import ./support/controls { reserve, slide_limit, table_button }
 import ./support/fake_speaker { Ear, FakeSpeaker }
 import ./support/idle_usher { IdleUsher }
 import ./support/opening { open_and_click }
@@ -23,7 +23,7 @@ const both_settings =
 
 fn open_over_my_settings(tune: Str) -> BrowserTab {
   tab = open_and_click(["32 s"])
-  tab.type(css("[type=range]"), "16")
+  slide_limit(tab, 16)
   tab.visit("/?tune={tune}")
   tab
 }

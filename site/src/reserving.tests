@@ -1,11 +1,11 @@
 // Placing the "Reserved" card, and keeping it through changes, saves, tabs, links and Undo.
-import test_tabs { BrowserTab, css, open_blank_tab, open_tab }
+import test_tabs { BrowserTab, css, open_tab }
 import ./rules/layers { Layer }
 import ./state/speaker { Speaker }
 import ./support/controls { press_with, reserve, table_button }
 import ./support/fake_speaker { Ear, FakeSpeaker }
 import ./support/idle_usher { IdleUsher }
-import ./support/opening { open_and_click, open_crowded, open_over_havana }
+import ./support/opening { open_and_click, open_crowded, open_over_havana, open_phone }
 import ./support/readings { all_replaced, choices, laid_tables, tables_with }
 import ./views/notices { Usher }
 
@@ -153,10 +153,7 @@ test "the card is placed, moved and taken off by keyboard" {
 
 test "on a small phone, the card is placed, moved and taken off by touch" {
   set_time_limit(120s)
-  tab = open_blank_tab()
-  tab.add_touch_screen()
-  tab.resize(320, 640)
-  tab.visit("/")
+  tab = open_phone(320, 640)
   for target in [Text("Reserved card"), table_button(11)] { tab.tap(target) }
   expect_card_on(tab, 11)
   for card in [some(5), none] {

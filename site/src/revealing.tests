@@ -2,6 +2,7 @@ import math { tau }
 import test_tabs { BrowserTab, css, open_tab }
 import ./rules/layers { Layer }
 import ./state/speaker { Speaker }
+import ./support/controls { choose_bar }
 import ./support/fake_speaker { Ear, FakeSpeaker, expect_same, first_note, listen, undisturbed }
 import ./support/idle_usher { IdleUsher }
 import ./support/tunes { house }
@@ -107,10 +108,8 @@ test "a lone layer that has just entered has all its tables inside the windows" 
   set_time_limit(120s)
   (beats, count) = each((4, 4), (2, 2), (7, 4))
   tab = open_tab("/")
-  for label in ["{beats} beats", "{count} tables to a beat", "Reveal the trick"] {
-    tab.click(label)
-  }
-
+  choose_bar(tab, beats, count)
+  tab.click("Reveal the trick")
   tab.click(css("button[data-layer=amber]"))
   windows = tab.bounding_box(css(".windows"))
   cloths = tab.bounding_boxes(css(".ring[data-layer=amber] .cloth"))

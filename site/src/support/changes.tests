@@ -7,7 +7,7 @@ import ../rules/menu { Dish }
 import ../rules/rebarring
 import ../rules/score { Tune }
 import ../rules/thinning { HitLimit }
-import ./controls { reserve }
+import ./controls { limit_slider, reserve, slide_limit }
 
 // A press counts on round the ring, so it finds a table in any bar.
 pub type Change =
@@ -75,8 +75,8 @@ pub fn make(change: Change, tab: BrowserTab, edit tune: Tune) {
     }
     :limit(limit) => {
       // A slider can't be moved to where it already is.
-      if tab.value(css("[type=range]")) == "{limit}" { return }
-      tab.type(css("[type=range]"), "{limit}")
+      if tab.value(limit_slider()) == "{limit}" { return }
+      slide_limit(tab, limit)
       tune.limit = limit
     }
   }

@@ -1,7 +1,17 @@
 // Ways to work the page's controls.
 import test_tabs { BrowserTab, css, wait }
+import ../rules/thinning { HitLimit }
 
 pub fn table_button(number: Int) -> Text { css(".tables [data-table='{number}']") }
+
+pub fn limit_slider() -> Text { css("[type=range]") }
+
+pub fn slide_limit(tab: BrowserTab, limit: HitLimit) { tab.type(limit_slider(), "{limit}") }
+
+pub fn choose_bar(tab: BrowserTab, beats: Int, tables_per_beat: Int) {
+  tab.click("{beats} beats")
+  tab.click("{tables_per_beat} tables to a beat")
+}
 
 pub fn press_with(tab: BrowserTab, tool: Str, number: Int) {
   tab.click(tool)

@@ -60,6 +60,14 @@ pub FakeSpeaker is Ear {
 // The player gives the speaker this much notice, so it's when the first note sounds.
 pub const first_note = 0.06
 
+// What was heard in these seconds of the music, timed from the first of them. A hit that falls just
+// at their end belongs to the next, whichever way it's rounded.
+pub fn heard_for(seconds: F64, from: F64 = 0.0) -> List<Cue> {
+  Ear.heard()
+    .map(cue => Cue { ..cue, time: cue.time - first_note - from })
+    .filter(cue => -0.001 < cue.time < seconds - 0.001)
+}
+
 // What a tune plays, undisturbed, up to a time on the speaker's clock.
 pub fn undisturbed(tune: Tune, until: F64) -> List<Cue> {
   var playing = Playback(tune, first_note, 0.0)

@@ -1,5 +1,6 @@
 // Ways to open the page.
-import test_tabs { BrowserTab, css, open_blank_tab, open_tab }
+import test_tabs { BrowserTab, open_blank_tab, open_tab }
+import ./controls { slide_limit }
 
 pub fn open_and_click(labels: [Str]) -> BrowserTab {
   tab = open_tab("/")
@@ -20,7 +21,7 @@ pub fn open_phone(width: Int, height: Int, address: Str = "/") -> BrowserTab {
 pub fn open_crowded() -> BrowserTab {
   tab = open_and_click(["8 s"])
   tab.set_frame_rate(1)
-  tab.type(css("[type=range]"), "3")
+  slide_limit(tab, 3)
   tab
 }
 
