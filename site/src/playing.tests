@@ -3,9 +3,7 @@ import ./rules/mixing { expect_loop_of }
 import ./rules/score { Tune }
 import ./state/speaker { Speaker }
 import ./support/controls { download_loop, slide_limit }
-import ./support/fake_speaker {
-  Ear, FakeSpeaker, doze, expect_same, heard_for, listen, undisturbed,
-}
+import ./support/fake_speaker { Ear, FakeSpeaker, doze, expect_same, heard_for, listen, undisturbed }
 import ./support/idle_usher { IdleUsher }
 import ./support/readings { ring_transform }
 import ./support/tunes { house }

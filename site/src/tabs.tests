@@ -5,7 +5,7 @@ import ./rules/rhythm { Rhythm }
 import ./rules/score { Tune }
 import ./rules/ticket
 import ./state/speaker { Speaker }
-import ./support/changes { make, random_change, random_tune }
+import ./support/changes { make, random_change, random_limit, random_tune }
 import ./support/fake_speaker { Ear, FakeSpeaker }
 import ./support/idle_usher { IdleUsher }
 import ./support/readings { saved }
@@ -106,7 +106,7 @@ fn Record.redo_in(edit self, tab: BrowserTab) {
 fn Record.visit_friend(edit self, tab: BrowserTab, edit rng: random.Rng) {
   var theirs = random_tune(edit rng)
   tab.visit("/?tune={ticket.write(theirs)}")
-  make(:limit(3 + rng.below(14)), tab, edit theirs)
+  make(:limit(random_limit(edit rng)), tab, edit theirs)
   match rng.below(3) {
     0 => {
       @change_to(theirs)

@@ -7,7 +7,7 @@ import ../rules/menu { Dish }
 import ../rules/rebarring
 import ../rules/score { Tune }
 import ../rules/thinning { HitLimit }
-import ./controls { limit_slider, reserve, slide_limit }
+import ./controls { limit_slider, press_with, reserve, slide_limit }
 
 // A press counts on round the ring, so it finds a table in any bar.
 pub type Change =
@@ -19,23 +19,33 @@ pub type Change =
   | pace(Pace)
   | limit(HitLimit)
 
+pub fn random_dish(edit rng: random.Rng) -> Dish { Dish.all[rng.below(Dish.all.size)] }
+
+pub fn random_beats(edit rng: random.Rng) -> Beats { 2 + rng.below(6) }
+
+pub fn random_tables_per_beat(edit rng: random.Rng) -> TablesPerBeat { 2 + rng.below(3) }
+
+pub fn random_pace(edit rng: random.Rng) -> Pace { Pace.all[rng.below(Pace.all.size)] }
+
+pub fn random_limit(edit rng: random.Rng) -> HitLimit { 3 + rng.below(14) }
+
 pub fn random_change(edit rng: random.Rng) -> Change {
   match rng.below(8) {
-    0 => :order(Dish.all[rng.below(Dish.all.size)])
+    0 => :order(random_dish(edit rng))
     1 => :press(rng.below(28))
-    2 => :pace(Pace.all[rng.below(Pace.all.size)])
-    3 => :beats(2 + rng.below(6))
-    4 => :divide(2 + rng.below(3))
+    2 => :pace(random_pace(edit rng))
+    3 => :beats(random_beats(edit rng))
+    4 => :divide(random_tables_per_beat(edit rng))
     5 | 6 => :card(rng.below(4) * 4)
-    else => :limit(3 + rng.below(14))
+    else => :limit(random_limit(edit rng))
   }
 }
 
 pub fn random_tune(edit rng: random.Rng) -> Tune {
-  bar = Bar { beats: 2 + rng.below(6), tables_per_beat: 2 + rng.below(3) }
+  bar = Bar { beats: random_beats(edit rng), tables_per_beat: random_tables_per_beat(edit rng) }
   var rhythm = menu.surprise(bar, u32(rng.below(1000)))
   if rng.below(2) == 0 { rhythm.reserved = 0 }
-  Tune { rhythm, pace: Pace.all[rng.below(Pace.all.size)], limit: 3 + rng.below(14) }
+  Tune { rhythm, pace: random_pace(edit rng), limit: random_limit(edit rng) }
 }
 
 // Makes the change both in the tab and in `tune`.
@@ -47,13 +57,12 @@ pub fn make(change: Change, tab: BrowserTab, edit tune: Tune) {
     }
     :press(count) => {
       place = count % min(tab.count(css(".tables button")), tune.rhythm.tables.size)
-      tab.click(css(".tables [data-table='{place + 1}']"))
+      press_with(tab, "Wine glass", place + 1)
       tune.rhythm.press(place, :wine)
     }
     :card(count) => {
       place = count % min(tab.count(css(".tables button")), tune.rhythm.tables.size)
       reserve(tab, place + 1)
-      tab.click("Wine glass")
       strengths = tune.rhythm.tables.map(setting => setting?.accent.strength else 0)
       if tune.rhythm.reserved == place {
         tune.rhythm.reserved = none
