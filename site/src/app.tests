@@ -1,4 +1,4 @@
-// These run with the browser's own audio. The other page tests listen through a fake speaker.
+// The whole page with no fakes, so these have the browser's own audio.
 import test_tabs { css, open_tab, wait }
 import ./support/opening { open_phone }
 

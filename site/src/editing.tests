@@ -1,3 +1,4 @@
+// Setting the tables, and what's heard as they change.
 import test_tabs { css, open_tab }
 import ./rules/menu { Dish }
 import ./rules/score { Tune }

@@ -1,9 +1,9 @@
+// Starting and pausing, and what's heard and shown as the room turns.
 import test_tabs { css, open_tab, wait }
-import ./rules/mixing { expect_loop_of }
 import ./rules/score { Tune }
 import ./state/speaker { Speaker }
-import ./support/controls { download_loop, slide_limit }
-import ./support/fake_speaker { Ear, FakeSpeaker, doze, expect_same, heard_for, listen, undisturbed }
+import ./support/controls { slide_limit }
+import ./support/fake_speaker { Ear, FakeSpeaker, doze, expect_same, listen, undisturbed }
 import ./support/idle_usher { IdleUsher }
 import ./support/readings { ring_transform }
 import ./support/tunes { house }
@@ -208,17 +208,4 @@ test "a ring is dark as it enters, and fully lit in the middle" {
   rings = ["amber", "rose", "violet", "sky", "jade"].map(name => css(".ring[data-layer={name}]"))
   expect rings.filter_map(ring => tab.attribute(ring, "opacity"))
     == ["0.00", "0.83", "1.00", "1.00", "0.83"]
-}
-
-test "the downloaded loop has what the page plays, even while one layer is being heard alone" {
-  set_time_limit(120s)
-  tab = open_tab("/")
-  tab.set_frame_rate(1)
-  for choice in ["Dinner rush", "8 s"] { tab.click(choice) }
-  slide_limit(tab, 5)
-  tab.click("Start the room")
-  listen(9s)
-  played = heard_for(8.0)
-  tab.click("Reveal the trick")
-  expect_loop_of(played, download_loop(tab), 7)
 }

@@ -1,3 +1,4 @@
+// The reveal: hearing one layer at a time, with its figures and the chart.
 import math { tau }
 import test_tabs { BrowserTab, css, open_tab }
 import ./rules/layers { Layer }

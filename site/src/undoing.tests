@@ -1,6 +1,7 @@
 // Undo's and Redo's steps, across reloads, tabs and links.
 import test_tabs { BrowserTab, css, open_blank_tab, open_tab }
 import ./state/speaker { Speaker }
+import ./support/controls { order_the_march }
 import ./support/fake_speaker { Ear, FakeSpeaker }
 import ./support/idle_usher { IdleUsher }
 import ./support/opening { open_and_click }
@@ -127,4 +128,30 @@ test "while the browser saves nothing, Undo still works, and what it had saved i
   expect walk(tab, "Undo") == ["The toast", "Havana", "House special"]
   tab.reload()
   expect choices(tab)[0] == "Havana" and walk(tab, "Undo") == ["House special"]
+}
+
+test "Undo takes back another tab's change before this tab's own" {
+  (one, other) = (open_tab("/"), open_tab("/"))
+  one.click("Havana")
+  other.click("The toast")
+  one.click("Undo")
+  expect choices(other)[0] == "Havana"
+  one.click("Redo")
+  expect choices(other)[0] == "The toast"
+}
+
+test "Undo and Redo don't lose a save that the tab never heard of" {
+  tab = open_tab("/")
+  for step in ["Havana", "The toast", "Undo"] { tab.click(step) }
+  tab.store(:local, "tune", march, is_heard: false)
+  if each(true, false) { tab.click("Undo") }
+  tab.click("Redo")
+  expect tab.stored(:local, "tune") == march
+}
+
+test "Undo leaves the pace and the limit alone" {
+  tab = open_tab("/")
+  order_the_march(tab)
+  tab.click("Undo")
+  expect choices(tab) == ["House special", "8 s", "4 hits a second"]
 }

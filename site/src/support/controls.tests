@@ -13,6 +13,13 @@ pub fn choose_bar(tab: BrowserTab, beats: Int, tables_per_beat: Int) {
   tab.click("{tables_per_beat} tables to a beat")
 }
 
+// This makes the tune that `march` spells out.
+pub fn order_the_march(tab: BrowserTab) {
+  tab.click("Waiter's march")
+  tab.click("8 s")
+  slide_limit(tab, 4)
+}
+
 pub fn press_with(tab: BrowserTab, tool: Str, number: Int) {
   tab.click(tool)
   tab.click(table_button(number))
