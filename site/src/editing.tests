@@ -95,3 +95,18 @@ test "a piece is tapped as it's laid, unless that would add a stray hit to the m
   listen(1s)
   expect Ear.heard().count(cue => cue.note.piece == :flute) == 4
 }
+
+test "the hint says what a press would do with what's in hand, and picking that up isn't a step" {
+  tab = open_tab("/")
+  hint = css(".tables + .hint")
+  softening = "Press again to soften it, until it's gone."
+  expect tab.texts(hint) == ["Press a table to lay a wine glass. {softening}"]
+  tab.click("Saucer")
+  expect tab.texts(hint) == ["Press a table to lay a saucer. {softening}"]
+  tab.click("Nothing")
+  expect tab.texts(hint) == ["Press a table to clear it."]
+  tab.click("Reserved card")
+  expect tab.texts(hint)
+    == ["Press a table to keep its piece uncovered. Press again to take the card off."]
+  expect tab.is_disabled("Undo")
+}

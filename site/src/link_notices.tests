@@ -139,3 +139,71 @@ test "a notice of all three parts outlasts the ordinary ones, so that it can be 
   wait(10s)
   expect notices_shown(tab) == [all_replaced(32, 16)]
 }
+
+fn expect_notice_lasts(tab: BrowserTab, told: Str, time: Duration) {
+  expect notices_shown(tab) == [told]
+  wait(time - 1s)
+  expect notices_shown(tab) == [told]
+  wait(2s)
+  expect notices_shown(tab) == []
+}
+
+test "a notice that names just one setting stays for 15 seconds" {
+  (settings, lost) = each(("leisurely.3", "limit of 16"), ("frantic.16", "doubling time of 32 s"))
+  tab = open_over_my_settings("{house_tables}.{settings}")
+  tab.click(table_button(2))
+  expect_notice_lasts(tab, "This replaces your {lost}. Undo won't bring it back.", 15s)
+}
+
+test "a notice of your rhythm stays for 5 seconds, or 15 if it names your doubling time too" {
+  (pace, told, time) = each(
+    (
+      "frantic",
+      "This replaces your saved rhythm and your doubling time of 32 s. Undo twice to get just the rhythm back.",
+      15s,
+    ),
+    ("leisurely", "This replaces your saved rhythm. Undo twice to go back to yours.", 5s),
+  )
+  tab = open_over_my_settings("3x2_p3--w2--w2f1.{pace}.16")
+  tab.click(table_button(2))
+  expect_notice_lasts(tab, told, time)
+}
+
+test "a notice that waited for a save promises nothing, since your rhythm is farther back" {
+  tab = open_and_click(["Havana"])
+  tab.visit("/?tune=3x2_p3--w2--w2f1.brisk.7")
+  tab.set_storage_full(true)
+  tab.click("The toast")
+  warning = "This browser won't save your rhythm. Copy a link to keep it."
+  expect notices_shown(tab) == [warning]
+
+  tab.set_storage_full(false)
+  tab.click("Dinner rush")
+  expect notices_shown(tab) == ["This replaces your saved rhythm.", warning]
+  for earlier in ["The toast", "Last waltz", "Havana"] {
+    tab.click("Undo")
+    expect choices(tab)[0] == earlier
+  }
+}
+
+test "Undo and then Redo lay a friend's rhythm with your own settings, and no notice" {
+  tab = open_over_my_settings("3x2_p3--w2--w2f1.frantic.3")
+  for step in ["Undo", "Redo"] { tab.click(step) }
+  expect choices(tab) == ["Last waltz", "32 s", "16 hits a second"]
+  expect tab.stored(:local, "tune") == "3x2_p3--w2--w2f1.leisurely.16"
+  expect notices_shown(tab) == []
+  tab.click("Undo")
+  expect choices(tab) == ["House special", "32 s", "16 hits a second"]
+}
+
+test "what a link has replaced is said after a card comes off, and before pieces do" {
+  replaced = "This replaces your saved rhythm. Undo twice to go back to yours."
+  outranked = "The card came off table 1, since another piece is now stronger. Undo brings it back."
+  (label, newer, older) = each(
+    ("Table 2: bare", replaced, outranked),
+    ("2 beats", "1 piece came off. Undo brings it back.", replaced),
+  )
+  tab = open_over_my_settings("r1_3x2_w1------w1--.leisurely.16")
+  tab.click(label)
+  expect notices_shown(tab) == [newer, older]
+}

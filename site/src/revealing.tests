@@ -6,6 +6,7 @@ import ./state/speaker { Speaker }
 import ./support/controls { choose_bar }
 import ./support/fake_speaker { Ear, FakeSpeaker, expect_same, first_note, listen, undisturbed }
 import ./support/idle_usher { IdleUsher }
+import ./support/opening { open_and_click }
 import ./support/tunes { house }
 import ./views/notices { Usher }
 
@@ -38,6 +39,25 @@ test "the reveal begins with the loudest layer" {
   tab.click("Reveal the trick")
   tab.click("Reveal the trick")
   expect tab.has_text(css(".story"), "You're hearing only Rose. It's the loudest now")
+}
+
+test "the words under the buttons say where the chosen layer is in its life" {
+  tab = open_and_click(["32 s", "Reveal the trick"])
+  tab.set_frame_rate(1)
+  for (layer, words) in [
+    ("amber", "You're hearing only Amber. It has slipped in at a crawl."),
+    ("rose", "You're hearing only Rose. It's gathering speed and getting louder"),
+    ("jade", "You're hearing only Jade. It's racing off into silence"),
+  ] {
+    tab.click(css("button[data-layer={layer}]"))
+    listen(1s)
+    expect tab.texts(css(".story"))[0].starts_with(words)
+  }
+
+  tab.click("Hear all five")
+  expect tab.texts(css(".story"))[0].starts_with(
+    "Each layer runs at exactly twice the speed of the one behind it. After 32 seconds"
+  )
 }
 
 test "choosing a layer plays just that one, loudly enough to hear" {
