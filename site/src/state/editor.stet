@@ -1,17 +1,18 @@
 // The tune that's on the tables, and the changes that can be made to it.
 import router
 import storage
-import widgets/toasts
 import ../rules/bar { Beats, Place, TablesPerBeat }
 import ../rules/layers { Pace }
 import ../rules/menu { Dish }
 import ../rules/rebarring
-import ../rules/rhythm { Piece, Refusal, Rhythm }
+import ../rules/replacement { Replacement }
+import ../rules/rhythm { Piece, Rhythm }
 import ../rules/score { Tune }
 import ../rules/steps { Steps }
 import ../rules/thinning { HitLimit }
 import ../rules/ticket
 import ./saving
+import ./tell
 
 // What the browser had saved when this tab last looked.
 var last_saved = saving.read_tune() else Tune { rhythm: Dish.house.rhythm() }
@@ -45,7 +46,7 @@ pub fn link_query() -> Href { "?tune={ticket.write(@tune)}" }
 task open_link {
   written = router.query("tune") else return
   linked = ticket.parse(written) else {
-    toasts.show("The rhythm in that link couldn't be read.", kind: :warning)
+    tell.link_unreadable()
     return
   }
 
@@ -75,38 +76,12 @@ fn save() {
   before = saving.read_tune()
   if saving.write(@tune, @history) {
     @last_saved = @tune
-    if @adopted.take() is some(linked) and before is some(own) { tell_replaced(own, linked) }
+    if @adopted.take() is some(linked) and before is some(own) {
+      tell.link_replaced(Replacement(own, linked, @tune, @history))
+    }
   }
 
   @last_saved_steps = saving.read_steps()
-}
-
-fn tell_replaced(own: Tune, linked: Rhythm) {
-  var lost = List<Text>()
-  is_rhythm_lost = own.rhythm != linked and own.rhythm != @tune.rhythm
-  if is_rhythm_lost { lost.push("your saved rhythm") }
-  if own.pace != @tune.pace { lost.push("your doubling time of {own.pace.seconds} s") }
-  if own.limit != @tune.limit { lost.push("your limit of {own.limit}") }
-  last = lost.pop() else return
-
-  named = if lost.is_empty() { last } else { "{lost.join(", ")} and {last}" }
-  is_two_back = @history.after_two_undos() == own.rhythm
-  notice = "This replaces {named}.{about_undo(is_rhythm_lost, is_two_back, lost.size + 1)}"
-  if own.pace == @tune.pace and own.limit == @tune.limit {
-    toasts.show(notice)
-  } else {
-    // Nothing else remembers the old settings, so this stays longer, and no later notice ousts it.
-    toasts.show(notice, kind: :warning, duration: 15s)
-  }
-}
-
-// Your rhythm is two steps back, unless the browser wouldn't save at first.
-table about_undo(is_rhythm_lost: Bool, is_two_back: Bool, parts_lost: Int) -> Str {
-  false | _     | 1 => " Undo won't bring it back."
-  false | _     | _ => " Undo won't bring them back."
-  true  | true  | 1 => " Undo twice to go back to yours."
-  true  | true  | _ => " Undo twice to get just the rhythm back."
-  true  | false | _ => ""
 }
 
 // The borrowed rhythm becomes a step after your own.
@@ -127,6 +102,11 @@ fn change(make_change: fn(edit Tune)) {
   catch_up()
   var changed = copy @tune
   make_change(edit changed)
+  change_to(changed)
+}
+
+// The caller has to catch up before it works `changed` out.
+fn change_to(changed: Tune) {
   if changed == @tune { return }
   if @is_borrowed and changed.rhythm == @tune.rhythm {
     @tune = changed
@@ -145,18 +125,8 @@ pub fn press(place: Place, in_hand: Piece?) {
   change(it => if place < it.rhythm.tables.size {
     before = copy it.rhythm
     it.rhythm.press(place, in_hand)
-    tell_if_outranked(before, it.rhythm)
+    tell.if_card_outranked(before, it.rhythm)
   })
-}
-
-// It's plain why the card has gone when its piece has gone too, and not otherwise.
-fn tell_if_outranked(before: Rhythm, after: Rhythm) {
-  held = before.reserved else return
-  if after.reserved is none and after.tables[held]?.piece == before.tables[held]?.piece {
-    toasts.show(
-      "The card came off table {held + 1}, since another piece is now stronger. Undo brings it back."
-    )
-  }
 }
 
 // Moves the card to a table, or takes it off if it's there already.
@@ -164,13 +134,8 @@ pub fn toggle_card(place: Place) {
   change(it => if it.rhythm.reserved == place {
     it.rhythm.reserved = none
   } else if it.rhythm.reserve(place) is some(why) {
-    toasts.show("Table {place + 1} can't be reserved, {excuse(why)}", kind: :warning)
+    tell.card_refused(place, why)
   })
-}
-
-table excuse(why: Refusal) -> Str {
-  :bare      => "since it's bare. Lay a piece on it first."
-  :outranked => "since another piece is stronger, and weak accents are always covered first."
 }
 
 pub fn clear() { change(it => it.rhythm = Rhythm.bare(it.rhythm.bar)) }
@@ -183,17 +148,11 @@ pub fn serve_surprise() {
 }
 
 fn change_bar(rebar: fn(Rhythm) -> Rhythm) {
-  var lost = 0
-  change(it => {
-    moved = rebar(it.rhythm)
-    lost = it.rhythm.piece_count() - moved.piece_count()
-    it.rhythm = moved
-  })
-
-  if lost == 1 { toasts.show("1 piece came off. Undo brings it back.") }
-  if lost > 1 {
-    toasts.show("{lost} pieces came off. Undo brings them back.")
-  }
+  catch_up()
+  moved = rebar(@tune.rhythm)
+  lost = @tune.rhythm.piece_count() - moved.piece_count()
+  change_to(Tune { ..@tune, rhythm: moved })
+  tell.pieces_came_off(lost)
 }
 
 pub fn set_beats(beats: Beats) { change_bar(it => rebarring.with_beats(it, beats)) }
