@@ -186,6 +186,17 @@ test "a notice that waited for a save promises nothing, since your rhythm is far
   }
 }
 
+test "a link that's still waiting to be saved replaces nothing, once another tab has saved" {
+  tab = open_over_my_settings("3x2_p3--w2--w2f1.frantic.3")
+  tab.set_storage_full(true)
+  tab.click("Havana")
+  tab.set_storage_full(false)
+  tab.store(:local, "tune", march, is_heard: each(true, false))
+  tab.click("The toast")
+  expect choices(tab) == ["The toast", "8 s", "4 hits a second"]
+  expect notices_shown(tab) == ["This browser won't save your rhythm. Copy a link to keep it."]
+}
+
 test "Undo and then Redo lay a friend's rhythm with your own settings, and no notice" {
   tab = open_over_my_settings("3x2_p3--w2--w2f1.frantic.3")
   for step in ["Undo", "Redo"] { tab.click(step) }

@@ -1,100 +1,62 @@
 // The tune that's on the tables, and the changes that can be made to it.
-import router
 import storage
 import ../rules/bar { Beats, Place, TablesPerBeat }
 import ../rules/layers { Pace }
-import ../rules/menu { Dish }
+import ../rules/menu
 import ../rules/rebarring
 import ../rules/replacement { Replacement }
 import ../rules/rhythm { Piece, Rhythm }
 import ../rules/score { Tune }
 import ../rules/steps { Steps }
 import ../rules/thinning { HitLimit }
-import ../rules/ticket
+import ./link
 import ./saving
 import ./tell
 
-// What the browser had saved when this tab last looked.
-var last_saved = saving.read_tune() else Tune { rhythm: Dish.house.rhythm() }
-var last_saved_steps = saving.read_steps()
-
-pub var tune = @last_saved
-
-// A link's tune is borrowed until its tables are changed. It's kept in the address, and not saved.
-var is_borrowed = false
-
-// A link's rhythm, from when its tables are changed until the browser has saved that.
-var adopted: Rhythm? = none
+pub var tune = saving.last_tune
 
 // Its current rhythm is your own, even while another is borrowed.
-var history = saved_history(Steps(@last_saved.rhythm))
+var history = saving.last_history(Steps(saving.last_tune.rhythm))
 
-pub live can_undo = @is_borrowed or @history.undo_count() > 0
-pub live can_redo = not @is_borrowed and @history.redo_count() > 0
+pub live can_undo = link.is_borrowed or @history.undo_count() > 0
+pub live can_redo = not link.is_borrowed and @history.redo_count() > 0
 
 live other_tabs = storage.watch("", on.outside_change: catch_up())
 
-// A tune may have been saved without its steps, and then it counts as one more change after them.
-fn saved_history(if_unreadable: Steps) -> Steps {
-  var found = Steps.parse(@last_saved_steps) else if_unreadable
-  found.change_to(@last_saved.rhythm)
-  found
-}
-
-pub fn link_query() -> Href { "?tune={ticket.write(@tune)}" }
-
 task open_link {
-  written = router.query("tune") else return
-  linked = ticket.parse(written) else {
-    tell.link_unreadable()
-    return
-  }
-
-  @is_borrowed = linked != @tune
-  @tune = linked
+  if link.borrow(@tune) is some(linked) { @tune = linked }
 }
 
 // Takes in what another tab has saved. A frozen tab isn't told of that, so each change begins here.
 fn catch_up() {
-  newest = saving.read_tune() else return
-  newest_steps = saving.read_steps()
-  if newest == @last_saved and newest_steps == @last_saved_steps { return }
-  @last_saved = newest
-  @last_saved_steps = newest_steps
-  @history = saved_history(@history)
-  @adopted = none
-  if not @is_borrowed { @tune = newest }
-}
+  if not saving.look_for_newer() { return }
+  @history = saving.last_history(@history)
+  if link.is_borrowed { return }
+  @tune = saving.last_tune
 
-// Otherwise a reload would bring the link's tune back.
-fn drop_link() {
-  if router.query("tune") is not none { router.replace("./") }
+  // A link's tune that was waiting to be saved has just gone, so it will replace nothing.
+  _ = link.settle_adoption()
 }
 
 fn save() {
-  drop_link()
+  link.clear_address()
   before = saving.read_tune()
-  if saving.write(@tune, @history) {
-    @last_saved = @tune
-    if @adopted.take() is some(linked) and before is some(own) {
-      tell.link_replaced(Replacement(own, linked, @tune, @history))
-    }
+  if not saving.write(@tune, @history) { return }
+  if link.settle_adoption() is some(linked) and before is some(own) {
+    tell.link_replaced(Replacement(own, linked, @tune, @history))
   }
-
-  @last_saved_steps = saving.read_steps()
 }
 
 // The borrowed rhythm becomes a step after your own.
 fn adopt() {
-  @is_borrowed = false
-  @adopted = @tune.rhythm
+  link.adopt(@tune.rhythm)
   @history.change_to(@tune.rhythm)
 }
 
 fn give_back() {
-  @is_borrowed = false
+  link.give_back()
   @history.offer(@tune.rhythm)
-  @tune = @last_saved
+  @tune = saving.last_tune
   save()
 }
 
@@ -108,13 +70,13 @@ fn change(make_change: fn(edit Tune)) {
 // The caller has to catch up before it works `changed` out.
 fn change_to(changed: Tune) {
   if changed == @tune { return }
-  if @is_borrowed and changed.rhythm == @tune.rhythm {
+  if link.is_borrowed and changed.rhythm == @tune.rhythm {
     @tune = changed
-    router.replace(link_query())
+    link.put_in_address(changed)
     return
   }
 
-  if @is_borrowed { adopt() }
+  if link.is_borrowed { adopt() }
   @history.change_to(changed.rhythm)
   @tune = changed
   save()
@@ -172,10 +134,10 @@ fn show_step() {
 
 pub fn step_back() {
   catch_up()
-  if @is_borrowed { give_back() } else if @history.undo() { show_step() }
+  if link.is_borrowed { give_back() } else if @history.undo() { show_step() }
 }
 
 pub fn step_forward() {
   catch_up()
-  if not @is_borrowed and @history.redo() { show_step() }
+  if not link.is_borrowed and @history.redo() { show_step() }
 }

@@ -1,22 +1,22 @@
 // Ways to take the tune out of the restaurant.
 import browser
 import icons { Icon }
-import router
 import worker
 import widgets/toasts
 import ../rules/recording
 import ../state/editor
+import ../state/link
 import ./about { About }
 
 action copy_link() {
   skip if running
 
-  query = editor.link_query()
+  tune = editor.tune
   (page_address, _) = window.location.href.cut('#').0.cut('?')
-  if await Clipboard.write("{page_address}{query}") {
+  if await Clipboard.write("{page_address}{link.query_for(tune)}") {
     toasts.show("Link copied. It opens with the trick hidden.", kind: :success)
   } else {
-    router.replace(query)
+    link.put_in_address(tune)
     toasts.show("This browser wouldn't copy it, so the link is in the address bar.")
   }
 }
