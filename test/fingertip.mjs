@@ -1,22 +1,13 @@
 #!/usr/bin/env node
 // Taps the room with a broad fingertip. A page test's finger is only a point.
-import { readFileSync } from "node:fs"
-import { after, test } from "node:test"
-import { openSite } from "./support/chromium.mjs"
+import { drive, withTab } from "./support/checks.mjs"
 
-const helpers = readFileSync(new URL("support/diner.js", import.meta.url), "utf8")
-
-const site = await openSite(process.env.SITE)
-after(() => site.close())
-
-test("a fingertip that's partly on a small table presses it", { timeout: 120_000 }, async () => {
-  const tab = await site.open("/")
-  const run = body => tab.run(`{ ${helpers}; (${body})() }`)
+drive("a fingertip that's partly on a small table presses it", () => withTab("/", async tab => {
   const phone = { width: 390, height: 844, deviceScaleFactor: 1, mobile: true }
   await tab.send("Emulation.setDeviceMetricsOverride", phone)
   await tab.send("Emulation.setTouchEmulationEnabled", { enabled: true })
 
-  const middle = JSON.parse(await run(async () => {
+  const middle = JSON.parse(await tab.call(async () => {
     await waitFor("the page", playButton)
     await secondsTurned()
     const table = document.querySelector("[data-layer=sky] [data-table='3'] .cloth")
@@ -33,6 +24,6 @@ test("a fingertip that's partly on a small table presses it", { timeout: 120_000
     tab.send("Input.dispatchTouchEvent", { type: "touchStart", touchPoints: [fingertip] }),
     tab.send("Input.dispatchTouchEvent", { type: "touchEnd", touchPoints: [] }),
   ])
-  await run(() =>
+  await tab.call(() =>
     waitFor("the glass", () => document.querySelector("[aria-label='Table 3: strong wine glass']")))
-})
+}))

@@ -1,55 +1,35 @@
 #!/usr/bin/env node
 // Leaves the built page and comes Back. In a page test, the browser never keeps the page.
-import { readFileSync } from "node:fs"
-import { after, test } from "node:test"
 import { setTimeout as sleep } from "node:timers/promises"
-import { openSite } from "./support/chromium.mjs"
+import { check, drive, withTab } from "./support/checks.mjs"
+import { briskRush as rush } from "./support/tunes.mjs"
 
-const helpers = ["diner.js", "studio.js"]
-  .map(name => readFileSync(new URL(`support/${name}`, import.meta.url), "utf8"))
-  .join("\n")
-
-const site = await openSite(process.env.SITE)
-after(() => site.close())
-
-const rush = "p3f1w2f1s3f1t2f1p3f1w2t1s3w1t2f1.brisk.7"
-
-// `steps` is given a way to run a function in the tab, and a way to leave the page and come Back.
-function check(title, steps) {
-  test(title, { timeout: 120_000 }, async () => {
-    const tab = await site.open(`/?tune=${rush}`)
-    const run = body => tab.run(`{ ${helpers}; (${body})() }`)
-
-    // A tab doesn't answer while it's between two pages.
-    async function arriveAt(path) {
-      for (let tries = 0; await tab.run("location.pathname").catch(() => "") !== path; tries++) {
-        if (tries > 1000) throw new Error(`gave up waiting for ${path}`)
-        await sleep(20)
-      }
-    }
-
-    async function leaveAndReturn() {
-      await run(() => { window.isKept = true })
-      await tab.visit("/licenses.txt")
-      await arriveAt("/licenses.txt")
-      await sleep(300)
-      await tab.run("setTimeout(() => history.back())")
-      await arriveAt("/")
-      await run(() => expect(window.isKept, "the browser didn't keep the page"))
-    }
-
-    await steps(run, leaveAndReturn).finally(tab.close)
-  })
+// A tab doesn't answer while it's between two pages.
+async function arriveAt(tab, path) {
+  for (let tries = 0; await tab.run("location.pathname").catch(() => "") !== path; tries++) {
+    if (tries > 1000) throw new Error(`gave up waiting for ${path}`)
+    await sleep(20)
+  }
 }
 
-check("after Back it's silent, until one press carries on", async (run, leaveAndReturn) => {
-  await run(async () => {
+async function leaveAndReturn(tab) {
+  await tab.call(() => { window.isKept = true })
+  await tab.visit("/licenses.txt")
+  await arriveAt(tab, "/licenses.txt")
+  await sleep(300)
+  await tab.run("setTimeout(() => history.back())")
+  await arriveAt(tab, "/")
+  await tab.call(() => expect(window.isKept, "the browser didn't keep the page"))
+}
+
+drive("after Back it's silent, until one press carries on", () => withTab(rush, async tab => {
+  await tab.call(async () => {
     window.tap = eavesdrop()
     await click("Start the room")
     await waitFor("two seconds of sound", () => tap.secondsPlayed?.() > 2)
   })
-  await leaveAndReturn()
-  await run(async () => {
+  await leaveAndReturn(tab)
+  await tab.call(async () => {
     expect(playButton().textContent === "Start the room", "the button still says Pause")
     const heard = tap.secondsPlayed()
     await sleep(600)
@@ -62,32 +42,31 @@ check("after Back it's silent, until one press carries on", async (run, leaveAnd
     expect(await secondsTurned() > stopped + 1, "the room doesn't turn again")
   })
 
-  const other = await site.open("/licenses.txt")
-  await run(async () => {
+  await withTab("/licenses.txt", () => tab.call(async () => {
     await waitFor("the tab to be hidden", () => document.hidden)
     const hiddenAt = tap.secondsPlayed()
     await waitFor("more sound", () => tap.secondsPlayed() > hiddenAt + 3 && tap.loudness() > 0.1)
     expect(playButton().textContent === "Pause", "hiding the tab has paused it")
-  }).finally(other.close)
-})
+  }))
+}))
 
-check("notes that were ringing out don't sound after Back", async (run, leaveAndReturn) => {
-  await run(async () => {
+drive("notes that were ringing out don't sound after Back", () => withTab(rush, async tab => {
+  await tab.call(async () => {
     window.tap = eavesdrop()
     await click("Flute")
     await waitFor("a note", () => tap.secondsPlayed?.() > 0)
   })
-  await leaveAndReturn()
-  await run(async () => {
+  await leaveAndReturn(tab)
+  await tab.call(async () => {
     const heard = tap.secondsPlayed()
     await sleep(600)
     expect(tap.secondsPlayed() === heard, "the sound is running")
     await click("Flute")
     await waitFor("the next note", () => tap.secondsPlayed() > heard + 0.2)
   })
-})
+}))
 
-check("wherever it's left, it pauses, and no hit is lost or doubled", run => run(async () => {
+check("wherever it's left, it pauses, and no hit is lost or doubled", rush, async () => {
   const sound = controlSound()
   const rehearsed = await rehearse(sound, 9)
 
@@ -113,4 +92,4 @@ check("wherever it's left, it pauses, and no hit is lost or doubled", run => run
     await expectAsRehearsed(sound, rehearsed)
   }
   expect(sound.struck.length > 50, `only ${sound.struck.length} hits were struck`)
-}))
+})

@@ -1,23 +1,9 @@
 #!/usr/bin/env node
-// Pauses the built page in ways that a page test can't. Each check's body is sent to a new tab.
-import { readFileSync } from "node:fs"
-import { after, test } from "node:test"
-import { openSite } from "./support/chromium.mjs"
+// Pauses the built page in ways that a page test can't.
+import { check } from "./support/checks.mjs"
+import { briskRush as rush } from "./support/tunes.mjs"
 
-const helpers = ["diner.js", "studio.js"]
-  .map(name => readFileSync(new URL(`support/${name}`, import.meta.url), "utf8"))
-  .join("\n")
-
-const site = await openSite(process.env.SITE)
-after(() => site.close())
-
-const rush = "p3f1w2f1s3f1t2f1p3f1w2t1s3w1t2f1.brisk.7"
-
-function check(title, body) {
-  test(title, { timeout: 120_000 }, () => site.run(`/?tune=${rush}`, `{ ${helpers}; (${body})() }`))
-}
-
-check("a phone call pauses the page, and one press carries on from there", async () => {
+check("a phone call pauses the page, and one press carries on from there", rush, async () => {
   const tap = eavesdrop()
   await click("Start the room")
   await waitFor("two seconds of sound", () => tap.secondsPlayed() > 2)
@@ -38,7 +24,7 @@ check("a phone call pauses the page, and one press carries on from there", async
   expect(playButton().textContent === "Start the room", "it has started by itself")
 })
 
-check("wherever an interruption falls, the page pauses, and no hit is lost or doubled", async () => {
+check("wherever an interruption falls, it pauses, and no hit is lost or doubled", rush, async () => {
   const sound = controlSound()
   const rehearsed = await rehearse(sound, 9)
 
@@ -69,7 +55,7 @@ check("wherever an interruption falls, the page pauses, and no hit is lost or do
   expect(sound.struck.length > 50, `only ${sound.struck.length} hits were struck`)
 })
 
-check("after two clicks on Pause at once, the sound goes on and the room turns", async () => {
+check("after two clicks on Pause at once, the sound goes on and the room turns", rush, async () => {
   function clickTwice() {
     playButton().click()
     playButton().click()
@@ -86,7 +72,7 @@ check("after two clicks on Pause at once, the sound goes on and the room turns",
   await expectTheLoop(heard)
 })
 
-check("after any burst of presses, the button, the sound and the room agree", async () => {
+check("after any burst of presses, the button, the sound and the room agree", rush, async () => {
   const sound = controlSound()
   const rehearsed = await rehearse(sound, 9)
   await click("Reveal the trick")

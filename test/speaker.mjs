@@ -1,27 +1,10 @@
 #!/usr/bin/env node
 // Listens to what the built page's real speaker puts out, which a page test can't do.
-// Each check's body is sent to a new tab, where it can call the functions of `helpers`.
-import { readFileSync } from "node:fs"
-import { after, test } from "node:test"
-import { openSite } from "./support/chromium.mjs"
+import { check } from "./support/checks.mjs"
+import { franticRush as rush, linkTo, onePlate } from "./support/tunes.mjs"
 
-const helpers = ["diner.js", "studio.js"]
-  .map(name => readFileSync(new URL(`support/${name}`, import.meta.url), "utf8"))
-  .join("\n")
-
-const site = await openSite(process.env.SITE)
-after(() => site.close())
-
-function check(title, tune, body) {
-  test(title, { timeout: 120_000 }, () => site.run(`/?tune=${tune}`, `{ ${helpers}; (${body})() }`))
-}
-
-// This has every piece and every accent.
-const rush = "p3f1w2f1s3f1t2f1p3f1w2t1s3w1t2f1.frantic.7"
-
-const onePlate = `p3${"--".repeat(15)}.brisk.7`
-const oneSaucer = `s3${"--".repeat(15)}.leisurely.7`
-const longestLoop = `r28_7x4_${"p3".repeat(28)}.leisurely.16`
+const oneSaucer = linkTo(`s3${"--".repeat(15)}.leisurely.7`)
+const longestLoop = linkTo(`r28_7x4_${"p3".repeat(28)}.leisurely.16`)
 
 check("live sound comes out, and a start wakes it after a phone call", rush, async () => {
   const tap = eavesdrop()
@@ -52,7 +35,7 @@ check("stopping and starting at once doubles no note, and cuts none short", rush
   await expectTheLoop(heard)
 })
 
-const five = "5x3_p3--f1w2--t1s3f1--w2----t2--f1.frantic.7"
+const five = linkTo("5x3_p3--f1w2--t1s3f1--w2----t2--f1.frantic.7")
 
 check("a five is played as its loop has it, through another bar and back", five, async () => {
   async function thereAndBack() {

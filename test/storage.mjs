@@ -1,17 +1,13 @@
 #!/usr/bin/env node
 // Keeps the most steps, and then fills Chromium's storage to its last character. A page test's
 // storage can only refuse every write. Each visit is a new tab of the same browser.
-import { readFileSync } from "node:fs"
-import { after, beforeEach, test } from "node:test"
-import { openSite } from "./support/chromium.mjs"
+import { beforeEach } from "node:test"
+import { drive, withTab } from "./support/checks.mjs"
 
-const diner = readFileSync(new URL("support/diner.js", import.meta.url), "utf8")
-const helpers = [diner, fillStorage, order, chosen, walk].join("\n")
-
-const site = await openSite(process.env.SITE)
-after(() => site.close())
-
-const visit = body => site.run("/", `{ ${helpers}; waitFor("the page", chosen).then(${body}) }`)
+const visit = body => withTab("/", async tab => {
+  await tab.call(() => waitFor("the page", playButton))
+  await tab.call(body, fillStorage, order, chosen, walk)
+})
 
 beforeEach(() => visit(() => localStorage.clear()))
 
@@ -49,7 +45,7 @@ async function walk(label) {
   return `${count} to ${chosen()}`
 }
 
-test("the last 200 steps outlast the tab, both ways", { timeout: 120_000 }, async () => {
+drive("the last 200 steps outlast the tab, both ways", async () => {
   await visit(() => order(204))
   await visit(async () => {
     const walked = await walk("Undo")
@@ -61,7 +57,7 @@ test("the last 200 steps outlast the tab, both ways", { timeout: 120_000 }, asyn
   })
 })
 
-test("the oldest steps make room for a new one, and for the tune", { timeout: 120_000 }, async () => {
+drive("the oldest steps make room for a new one, and for the tune", async () => {
   await visit(async () => {
     await order(5)
     fillStorage()
@@ -79,7 +75,7 @@ test("the oldest steps make room for a new one, and for the tune", { timeout: 12
   })
 })
 
-test("with no room for any step, the tune is still saved", { timeout: 120_000 }, async () => {
+drive("with no room for any step, the tune is still saved", async () => {
   await visit(async () => {
     await click("Havana")
     localStorage.removeItem("steps")

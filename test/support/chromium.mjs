@@ -94,12 +94,6 @@ export async function openSite(folder) {
   return {
     open,
 
-    // Runs `script` in a new tab at `address`.
-    async run(address, script) {
-      const tab = await open(address)
-      await tab.run(script).finally(tab.close)
-    },
-
     async close() {
       server.close()
       send("Browser.close").catch(() => {})

@@ -1,16 +1,8 @@
 #!/usr/bin/env node
 // Copies a link in a browser that refuses to, which a page test can't arrange.
-import { readFileSync } from "node:fs"
-import { after, test } from "node:test"
-import { openSite } from "./support/chromium.mjs"
+import { check } from "./support/checks.mjs"
 
-const helpers = readFileSync(new URL("support/diner.js", import.meta.url), "utf8")
-
-const site = await openSite(process.env.SITE)
-after(() => site.close())
-
-// This runs in the tab.
-async function copyWithNoClipboard() {
+check("a link that can't be copied goes in the address bar", "/", async () => {
   navigator.clipboard.writeText = () => Promise.reject(new DOMException("No.", "NotAllowedError"))
   document.execCommand = () => false
   await click("Havana")
@@ -22,7 +14,4 @@ async function copyWithNoClipboard() {
 
   await click("32 s")
   expect(location.search === "", "the old link is still there after a change")
-}
-
-test("a link that can't be copied goes in the address bar", { timeout: 120_000 }, () =>
-  site.run("/", `{ ${helpers}; (${copyWithNoClipboard})() }`))
+})
