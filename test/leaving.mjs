@@ -69,16 +69,9 @@ drive("notes that were ringing out don't sound after Back", () => withTab(rush, 
 check("wherever it's left, it pauses, and no hit is lost or doubled", rush, async () => {
   const sound = controlSound()
   const rehearsed = await rehearse(sound, 9)
-
-  // Each pair ends as it began. Some gaps are shorter than the notice that the speaker is given.
-  const detours = [[], ["Havana", "Dinner rush"], ["8 s", "16 s"], ["Pause", "Start the room"]]
   for (let trip = 0; trip < 60; trip++) {
     await click("Start the room")
-    for (let detour = 0; detour < 2; detour++) {
-      for (const label of oneOf(detours)) await click(label)
-      sound.run(oneOf([0, 0.013, 0.031, 0.071, 0.17]))
-    }
-
+    await takeDetours(sound)
     if (oneOf([true, false, false])) await click("Pause")
     dispatchEvent(new PageTransitionEvent("pagehide", { persisted: true }))
     await sleep(0)

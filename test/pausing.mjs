@@ -1,9 +1,10 @@
 #!/usr/bin/env node
-// Pauses the built page in ways that a page test can't.
+// Pauses the built page in ways that a page test can't: by phone calls, and by bursts of presses.
 import { check } from "./support/checks.mjs"
-import { briskRush as rush } from "./support/tunes.mjs"
+import { briskRush as rush, onePlate } from "./support/tunes.mjs"
 
-check("a phone call pauses the page, and one press carries on from there", rush, async () => {
+// This runs in the tab.
+async function takePhoneCalls() {
   const tap = eavesdrop()
   await click("Start the room")
   await waitFor("two seconds of sound", () => tap.secondsPlayed() > 2)
@@ -13,6 +14,8 @@ check("a phone call pauses the page, and one press carries on from there", rush,
   const stopped = await secondsTurned()
   const heard = tap.secondsPlayed()
   expect(Math.abs(stopped - heard) < 0.001, `the room stops at ${stopped} s of ${heard} s`)
+  await sleep(400)
+  expect(await secondsTurned() === stopped, "the room creeps on during the call")
 
   await click("Start the room")
   await waitFor("more sound", () => tap.secondsPlayed() > heard + 2 && tap.loudness() > 0.1)
@@ -22,24 +25,32 @@ check("a phone call pauses the page, and one press carries on from there", rush,
   await tap.context.resume()
   await waitFor("silence, though the sound was given back", () => tap.loudness() < 0.001)
   expect(playButton().textContent === "Start the room", "it has started by itself")
+}
+
+check("a phone call pauses the page, and one press carries on from there", rush, takePhoneCalls)
+check("a phone call pauses a sparse tune just where it falls, too", onePlate, takePhoneCalls)
+
+check("live sound comes out and pauses, and a start wakes it after a call", rush, async () => {
+  const tap = eavesdrop()
+  await click("Start the room")
+  await waitFor("sound", () => tap.loudness() > 0.1)
+  await click("Pause")
+  await waitFor("silence", () => tap.loudness() < 0.001)
+
+  await tap.context.suspend()
+  await click("Start the room")
+  await waitFor("sound after the call", () => tap.loudness() > 0.1)
 })
 
 check("wherever an interruption falls, it pauses, and no hit is lost or doubled", rush, async () => {
   const sound = controlSound()
   const rehearsed = await rehearse(sound, 9)
-
-  // Each pair ends as it began. Some gaps are shorter than the notice that the speaker is given.
-  const detours = [[], ["Havana", "Dinner rush"], ["8 s", "16 s"], ["Pause", "Start the room"]]
-  const gaps = [0, 0.013, 0.031, 0.071, 0.17]
   for (let call = 0; call < 60; call++) {
     await click("Start the room")
     if (sound.state === "suspended" && oneOf([true, false])) await sound.become("interrupted")
     await sound.become("running")
     expect(playButton().textContent === "Pause", "waiting for the sound has paused it")
-    for (let detour = 0; detour < 2; detour++) {
-      for (const label of oneOf(detours)) await click(label)
-      sound.run(oneOf(gaps))
-    }
+    await takeDetours(sound)
 
     await sound.become(oneOf(["suspended", "interrupted"]))
     if (oneOf([true, false])) {

@@ -6,18 +6,6 @@ import { franticRush as rush, linkTo, onePlate } from "./support/tunes.mjs"
 const oneSaucer = linkTo(`s3${"--".repeat(15)}.leisurely.7`)
 const longestLoop = linkTo(`r28_7x4_${"p3".repeat(28)}.leisurely.16`)
 
-check("live sound comes out, and a start wakes it after a phone call", rush, async () => {
-  const tap = eavesdrop()
-  await click("Start the room")
-  await waitFor("sound", () => tap.loudness() > 0.1)
-  await click("Pause")
-  await waitFor("silence", () => tap.loudness() < 0.001)
-
-  await tap.context.suspend()
-  await click("Start the room")
-  await waitFor("sound after the call", () => tap.loudness() > 0.1)
-})
-
 check("without its effects, the speaker plays just what's in the loop", rush, async () => {
   bypassEffects()
   const [heard] = await record(10)
@@ -111,35 +99,25 @@ check("however stale the stamp, the room is never ahead of the sound", onePlate,
   await record(3, { 2: look })
 })
 
-check("the room stops with the sound during a phone call", onePlate, async () => {
-  const tap = eavesdrop()
-  await click("Start the room")
-  await waitFor("a second of sound", () => tap.secondsPlayed() > 1)
-  await tap.context.suspend()
-  await sleep(1000)
-  const overshoot = await secondsTurned() - tap.secondsPlayed()
-  expect(Math.abs(overshoot) < 0.001, `it's ${overshoot.toFixed(3)} s ahead of the sound`)
-})
-
 check("a stall just after the first note doesn't make the next ones late", rush, async () => {
-  const clock = holdClock(() => clock.time = 0.3)
+  const sound = controlSound(() => sound.time = 0.3)
   await click("Start the room")
-  await waitFor("notes", () => clock.notes.length > 10)
-  const late = clock.notes.slice(1).filter(time => time < 0.3)
+  await waitFor("notes", () => sound.given.length > 10)
+  const late = sound.given.slice(1).filter(time => time < 0.3)
   expect(late.length === 0, `${late.length} notes were late`)
 })
 
 check("wherever a stall falls, just the notes that it overtakes are dropped", rush, async () => {
   let stall = {}
-  const clock = holdClock(() => {
-    if (clock.notes.length === stall.after) clock.time = stall.until
+  const sound = controlSound(() => {
+    if (sound.given.length === stall.after) sound.time = stall.until
   })
 
   async function firstSecond() {
     await click("Start the room")
-    clock.time = 0
+    sound.time = 0
     await click("Pause")
-    return clock.notes.splice(0).filter(time => time < 1)
+    return sound.given.splice(0).filter(time => time < 1)
   }
 
   const all = await firstSecond()

@@ -3,7 +3,7 @@ import { readFileSync } from "node:fs"
 import { after, test } from "node:test"
 import { openSite } from "./chromium.mjs"
 
-const helpers = ["diner.js", "studio.js"]
+const helpers = ["diner.js", "studio.js", "stand_in.js"]
   .map(name => readFileSync(new URL(name, import.meta.url), "utf8"))
   .join("\n")
 
