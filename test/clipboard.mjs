@@ -7,8 +7,8 @@ check("a link that can't be copied goes in the address bar", "/", async () => {
   document.execCommand = () => false
   await click("Havana")
   await click("Copy a link")
-  const toast = await waitFor("a notice", () => document.querySelector(".toast"))
-  expect(toast.textContent.includes("in the address bar"), `it says ${toast.textContent}`)
+  const told = await waitFor("a notice", () => notices()[0])
+  expect(told.includes("in the address bar"), `it says ${told}`)
   const havana = "?tune=p3----w3----w3--p1--s2--s2----t1.brisk.7"
   expect(location.search === havana, `the address has ${location.search}`)
 

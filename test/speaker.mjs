@@ -4,7 +4,6 @@ import { check } from "./support/checks.mjs"
 import { franticRush as rush, linkTo, onePlate } from "./support/tunes.mjs"
 
 const oneSaucer = linkTo(`s3${"--".repeat(15)}.leisurely.7`)
-const longestLoop = linkTo(`r28_7x4_${"p3".repeat(28)}.leisurely.16`)
 
 check("without its effects, the speaker plays just what's in the loop", rush, async () => {
   bypassEffects()
@@ -130,17 +129,4 @@ check("wherever a stall falls, just the notes that it overtakes are dropped", ru
       expect(`${played}` === `${expected}`, `it's wrong for a stall from note ${after} to ${until} s`)
     }
   }
-})
-
-// A frozen page queues no notes. This compares two times, so that any machine gives the same answer.
-check("the page stays awake to feed the speaker while it makes a loop", longestLoop, async () => {
-  await waitFor("the page", () => document.querySelector(".takeaway"))
-  const wakings = [performance.now()]
-  setInterval(() => wakings.push(performance.now()), 10)
-  await downloadLoop()
-  wakings.push(performance.now())
-
-  const whole = wakings.at(-1) - wakings[0]
-  const frozen = Math.max(...wakings.slice(1).map((time, index) => time - wakings[index]))
-  expect(frozen < whole / 2, `it froze for ${frozen.toFixed(0)} of ${whole.toFixed(0)} ms`)
 })

@@ -1,15 +1,12 @@
 #!/usr/bin/env node
 // Keeps the most steps, and then fills Chromium's storage to its last character. A page test's
 // storage can only refuse every write. Each visit is a new tab of the same browser.
-import { beforeEach } from "node:test"
 import { drive, withTab } from "./support/checks.mjs"
 
 const visit = body => withTab("/", async tab => {
   await tab.call(() => waitFor("the page", playButton))
   await tab.call(body, fillStorage, order, chosen, walk)
 })
-
-beforeEach(() => visit(() => localStorage.clear()))
 
 // These four run in the tab.
 function fillStorage() {
@@ -65,8 +62,7 @@ drive("the oldest steps make room for a new one, and for the tune", async () => 
 
     // This pace has a longer name, so the tune grows.
     await click("32 s")
-    const notices = [...document.querySelectorAll(".toast")].map(toast => toast.textContent)
-    expect(notices.length === 1 && notices[0].includes("short of room"), `it says ${notices}`)
+    expect(notices().length === 1 && notices()[0].includes("short of room"), `it says ${notices()}`)
   })
   await visit(async () => {
     expect(chosen() === "Waiter's march at 32 s", `it opens with ${chosen()}`)

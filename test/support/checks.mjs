@@ -1,6 +1,6 @@
 // What every script begins with: the built site, open in Chromium, and two ways to check it.
 import { readFileSync } from "node:fs"
-import { after, test } from "node:test"
+import { after, beforeEach, test } from "node:test"
 import { openSite } from "./chromium.mjs"
 
 const helpers = ["diner.js", "studio.js", "stand_in.js"]
@@ -9,6 +9,11 @@ const helpers = ["diner.js", "studio.js", "stand_in.js"]
 
 const site = await openSite(process.env.SITE)
 after(() => site.close())
+
+// A script's tests share one browser, and each begins with nothing saved.
+beforeEach(() => withTab("/licenses.txt", tab => tab.run("localStorage.clear()")))
+
+export const { whileServerIsDown } = site
 
 // Gives `steps` a new tab at `address`, and closes it afterward. `tab.call(body)` sends a function
 // to the page. There it sees the .js files of this folder and any functions that are passed after

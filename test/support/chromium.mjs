@@ -9,8 +9,9 @@ import { delimiter, extname, join } from "node:path"
 
 const types = { ".html": "text/html", ".js": "text/javascript", ".svg": "image/svg+xml" }
 
-async function serve(folder) {
+async function serve(folder, isDown) {
   const server = createServer(async (request, response) => {
+    if (isDown()) return response.destroy()
     const { pathname } = new URL(request.url, "http://127.0.0.1")
     const file = join(folder, pathname === "/" ? "index.html" : pathname)
     const body = await readFile(file).catch(() => null)
@@ -66,7 +67,8 @@ export async function openSite(folder) {
   const chromium = launch(profile)
   const exited = once(chromium, "exit")
   const send = connect(chromium)
-  const server = await serve(folder)
+  let isDown = false
+  const server = await serve(folder, () => isDown)
 
   async function open(address) {
     const { targetId } = await send("Target.createTarget", { url: "about:blank" })
@@ -93,6 +95,12 @@ export async function openSite(folder) {
 
   return {
     open,
+
+    // Nothing can be fetched while `steps` runs.
+    async whileServerIsDown(steps) {
+      isDown = true
+      await steps().finally(() => isDown = false)
+    },
 
     async close() {
       server.close()

@@ -27,6 +27,9 @@ async function click(label) {
 
 const playButton = () => document.querySelector(".play")
 
+// The newest comes first.
+const notices = () => [...document.querySelectorAll(".toast span")].map(it => it.textContent)
+
 // How far the picture has got, in Amber's first turn at the 16-second pace.
 async function secondsTurned() {
   for (let frame = 0; frame < 5; frame++) await new Promise(requestAnimationFrame)
