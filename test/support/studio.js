@@ -3,7 +3,7 @@
 
 const sampleRate = 44_100
 
-// The player gives the speaker this much notice, so it's when the first note sounds.
+// This is the player's lead time, so it's when the first note sounds.
 const firstNote = 0.06
 
 // How far behind the clock the ear is, as with wireless headphones.

@@ -82,28 +82,27 @@ action resume(context: AudioContext) {
   await context.resume()
 }
 
-// Stops the sound and its clock until the next `wake`. Returns false if there's no real sound. It
-// isn't in the port, since a page that's being left can't reach a test's fake.
-pub fn rest() -> Bool {
-  rig = @built_rig else return false
-  suspend(rig.context)
-  true
+// The browser's own sound, which can stop without the Pause button. It isn't in the port, since a
+// page that's being left can't reach a test's fake, and a call that waits for a fake takes time,
+// and so shifts every note.
+pub type RealSound { context: AudioContext }
+
+// This is none before the first `wake`, and under a test's fake speaker.
+pub fn real_sound() -> RealSound? { @built_rig.map(rig => RealSound { context: rig.context }) }
+
+// Waits until the sound has begun, and then until the browser stops it, which stops its clock too.
+pub fn RealSound.wait_for_interruption(self) {
+  while @context.state != :running { _ = await @context.next_statechange() }
+  while @context.state == :running { _ = await @context.next_statechange() }
 }
+
+// Stops the sound and its clock until the next `wake`.
+pub fn RealSound.rest(self) { suspend(@context) }
 
 action suspend(context: AudioContext) {
   restart if running
 
   await context.suspend()
-}
-
-// Waits until the sound has begun, and then until the browser stops it, which stops its clock too.
-// Returns false if there's no real sound. It isn't in the port, since in a page test a call that
-// waits for a fake takes time, and so shifts every note.
-pub fn wait_for_interruption() -> Bool {
-  rig = @built_rig else return false
-  while rig.context.state != :running { _ = await rig.context.next_statechange() }
-  while rig.context.state == :running { _ = await rig.context.next_statechange() }
-  true
 }
 
 fn build_rig() -> Rig {

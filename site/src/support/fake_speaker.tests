@@ -14,8 +14,8 @@ pub port Ear {
 }
 
 // A cue has to cross to the audio thread, which works ahead of the clock. So one that's given with
-// less notice than this may start late.
-const least_notice = 0.05
+// less lead time than this may start late.
+const least_lead_time = 0.05
 
 pub data FakeSpeaker {
   born: Moment,
@@ -41,7 +41,7 @@ pub FakeSpeaker is Speaker {
 
   fn play(edit self, cue: Cue) {
     if not @is_awake { panic("the real speaker is silent until it's woken") }
-    if cue.time < @seconds() + least_notice { panic("a cue came too late to be played on time") }
+    if cue.time < @seconds() + least_lead_time { panic("a cue came too late to be played on time") }
     @cues.push(cue)
   }
 
@@ -57,7 +57,7 @@ pub FakeSpeaker is Ear {
   fn skip(edit self, time: Duration) { @skipped_to = @elapsed() + time }
 }
 
-// The player gives the speaker this much notice, so it's when the first note sounds.
+// This is the player's lead time, so it's when the first note sounds.
 pub const first_note = 0.06
 
 // What was heard in these seconds of the music, timed from the first of them. A hit that falls just
