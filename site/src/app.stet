@@ -1,7 +1,6 @@
 import icons { Icon }
 import ./rules/speedometer
 import ./state/editor
-import ./state/hand
 import ./state/keys
 import ./state/player
 import ./state/speaker { Speaker, WebSpeaker }
@@ -16,7 +15,7 @@ import ./views/takeaway { Takeaway }
 with Speaker = WebSpeaker {}, Usher = WebUsher {}
 
 view Page() {
-  <main class="dark restaurant" on.keydown={keys.press(event)} on.pointerdown={hand.land_on(none)}>
+  <main class="dark restaurant" on.keydown={keys.press(event)}>
     <header>
       <h1>"The " <em>"Ever Faster"</em> " Restaurant"</h1>
       <p>"A rhythm that speeds up all night, and never gets any faster."</p>

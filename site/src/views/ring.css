@@ -3,7 +3,6 @@
 
 .carpet { fill: none; stroke: #63203a; stroke-width: 27; transition: stroke 0.4s }
 .rail { fill: none; stroke: var(--brass); stroke-width: 0.5 }
-.dining-table { cursor: pointer }
 .rug { fill: #fff6e059; stroke: #fff6e0b3; stroke-width: 3; stroke-linejoin: round }
 .rug.first { fill: #f0bf62; stroke: #fff6e0; stroke-width: 7 }
 .chairs { fill: none; stroke: #22101b; stroke-width: 15; stroke-linecap: round }

@@ -7,21 +7,21 @@ import ../rules/notes { Mix }
 import ../rules/rhythm { Setting }
 import ../rules/timing
 import ../state/editor
-import ../state/hand
 import ../state/player
 import ../state/trick
+import ./pressing { PressableTable }
 import ./tableware { Card, Cloche, TableTop }
 
 // A ring is drawn with a radius of 100, and scaled. At first it's just out of sight.
-const first_scale = 5.0
-const shrinkage_per_doubling = 0.75
+const first_ring_scale = 5.0
+const ring_scale_per_doubling = 0.75
 
 // At this scale, a ring's widest chime is just inside the windows.
 const largest_scale_in_view = 3.44
 
 const muted_opacity = 0.2
 
-pub view Ring(layer: Layer) {
+pub view LayerRing(layer: Layer) {
   live bar = editor.tune.rhythm.bar
   live age = timing.age_of(layer, player.progress)
   live degrees = (timing.turns_at_age(editor.tune.pace, @age) * 360.0).floor_mod(360.0)
@@ -57,7 +57,7 @@ pub view Ring(layer: Layer) {
   </g>
 }
 
-fn scale_at(age: F64) -> F64 { first_scale * shrinkage_per_doubling.pow(age) }
+fn scale_at(age: F64) -> F64 { first_ring_scale * ring_scale_per_doubling.pow(age) }
 
 // To bring a lone layer into view, all the rings shrink together, so that it covers no other.
 fn zoom(mix: Mix, progress: F64) -> F64 {
@@ -79,28 +79,16 @@ fn brightness(volume: F64) -> F64 { min((2.0 * volume).sqrt(), 1.0) }
 // With more tables than this, they all shrink, to keep their chairs apart.
 const most_at_full_size = 18.0
 
-fn shrinkage(bar: Bar) -> F64 { min(most_at_full_size / F64(bar.table_count()), 1.0) }
+fn table_scale(bar: Bar) -> F64 { min(most_at_full_size / F64(bar.table_count()), 1.0) }
 
 fn table_transform(bar: Bar, place: Place) -> Text {
   count = F64(bar.table_count())
-  scale = 0.23 * shrinkage(bar)
+  scale = 0.23 * table_scale(bar)
   "rotate({360.0 * F64(place) / count}) translate(0 -100) scale({scale})"
 }
 
-// The room does the pressing. The empty handler has a phone count a near miss as landing here.
 view DiningTable(bar: Bar, place: Place, setting: Setting?, is_skipped: Bool, is_reserved: Bool) {
-  <g
-    class="dining-table"
-    data-table={place + 1}
-    transform={table_transform(bar, place)}
-    on.mousedown={}
-    on.pointerdown={
-      hand.land_on(place)
-
-      // Otherwise the page would take it for a landing somewhere else.
-      event.stop_propagation()
-    }
-  >
+  <PressableTable place={place} data-table={place + 1} transform={table_transform(bar, place)}>
     if bar.part_at(place) == :on_beat {
       <path class="rug" class.first={place == 0} d="M-80-52q80-14 160 0l-12 108q-68-6-136 0z"/>
     }
@@ -108,8 +96,8 @@ view DiningTable(bar: Bar, place: Place, setting: Setting?, is_skipped: Bool, is
     if is_skipped { <Cloche/> } else { <TableTop setting={setting}/> }
 
     // The card doesn't shrink with the tables, or a phone would lose it on the inner rings.
-    if is_reserved { <g transform="scale({1.0 / shrinkage(bar)})"><Card/></g> }
-  </g>
+    if is_reserved { <g transform="scale({1.0 / table_scale(bar)})"><Card/></g> }
+  </PressableTable>
 }
 
 view Chime(bar: Bar, ripple: Ripple) {

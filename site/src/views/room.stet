@@ -1,16 +1,13 @@
 // The dining room from above.
 import ../rules/layers { Layer }
 import ../state/editor
-import ../state/hand
-import ./ring { Ring }
+import ./pressing { PressableRoom }
+import ./ring { LayerRing }
 import ./skyline { Skyline }
 import ./tableware { Cloche }
 
-// A moving table has gone before a tap ends, so the pointerdown says which table it is. But that
-// may begin a scroll, so the mousedown says whether it's pressed. It comes at once for a mouse, and
-// only after a tap for a finger.
 pub view Room() {
-  <div class="room" on.mousedown={if event.button == 0 { hand.press_where_landed() }}>
+  <PressableRoom class="room">
     <Skyline/>
     <svg class="floor" viewBox="-500 -500 1000 1000" role="img" aria-label="The dining room">
       <defs>
@@ -18,7 +15,7 @@ pub view Room() {
       </defs>
       <circle r="430" fill="#150b16"/>
       <g clip-path="url(#walls)">
-        for layer in Layer.all { <Ring layer={layer}/> }
+        for layer in Layer.all { <LayerRing layer={layer}/> }
       </g>
       <circle class="wall" r="432"/>
       <circle class="windows" r="432" pathLength="480"/>
@@ -27,7 +24,7 @@ pub view Room() {
     if editor.tune.rhythm.piece_count() == 0 {
       <p class="closed" role="status">"The tables are bare, so the spoon has nothing to strike."</p>
     }
-  </div>
+  </PressableRoom>
 }
 
 pub view Legend() {

@@ -1,0 +1,1 @@
+.dining-table { cursor: pointer }
