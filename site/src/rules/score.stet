@@ -128,11 +128,15 @@ pub proof fn nothing_weaker_is_struck(
 }
 
 // The slowest ring strikes every piece, unless there are more than 17 and the limit is under 5.
-pub proof fn every_piece_is_struck(tune: Tune, layer: Layer, tick: Size, place: Place) {
+pub proof fn the_slowest_ring_is_only_thinned_if_crowded(
+  tune: Tune,
+  layer: Layer,
+  tick: Size,
+  place: Place,
+) {
   require place < tune.table_count(), tune.rhythm.piece_count() <= 17 or tune.limit >= 5
   require layer.ring_at(tune.gearing(), tick) == 0, tune.rhythm.tables[place] is not none
-  require layer.position(tune.gearing(), tick) % notches_per_turn(tune.gearing())
-    == place * notches_per_table
+  require is_at_spoon(tune.gearing(), layer, tick, place)
 
   claim tune.hit_at(layer, tick) is not none
 
@@ -175,19 +179,25 @@ pub proof fn every_turn_is_whole(
   claim if passing == due { layer.position(gearing, passing) == goal }
 }
 
-// Over a turn, a layer strikes as many pieces as the limit allows, and never falls silent. `ticks`
-// says when each table passes the spoon. At a mileage of m, a layer passes m × ln 2 tables in a
-// doubling's time. 0.6932 is ln 2 rounded up, and 0.6960 is under half a percent more.
+// A turn begins at the mileage `start`, and `ticks` says when each of its tables passes the spoon.
+spec fn is_one_turn(gearing: Gearing, layer: Layer, start: Mileage, ticks: [Size]) -> Bool {
+  start % gearing.bar.table_count() == 0
+    and ticks.size == gearing.bar.table_count()
+    and every place in gearing.bar.places() {
+      layer.position(gearing, ticks[place]) == (start + place) * notches_per_table
+    }
+}
+
+// Over a turn, a layer strikes as many pieces as the limit allows, and never falls silent. At a
+// mileage of m, a layer passes m × ln 2 tables in a doubling's time. 0.6932 is ln 2 rounded up, and
+// 0.6960 is under half a percent more.
 pub proof fn a_turn_is_as_full_as_the_limit_allows(
   tune: Tune,
   layer: Layer,
   start: Mileage,
   ticks: [Size],
 ) {
-  require start % tune.table_count() == 0, ticks.size == tune.table_count()
-  require every place in tune.rhythm.bar.places() {
-    layer.position(tune.gearing(), ticks[place]) == (start + place) * notches_per_table
-  }
+  require is_one_turn(tune.gearing(), layer, start, ticks)
 
   spec hits = tune.rhythm.bar.places().count(place => tune.hit_at(layer, ticks[place]) is not none)
   spec end = start + tune.table_count()
@@ -202,10 +212,7 @@ pub proof fn a_turn_is_as_full_as_the_limit_allows(
 
 // The tables that are struck are those that are kept, and those fill the room.
 proof fn a_turn_fills_its_room(tune: Tune, layer: Layer, start: Mileage, ticks: [Size]) {
-  require start % tune.table_count() == 0, ticks.size == tune.table_count()
-  require every place in tune.rhythm.bar.places() {
-    layer.position(tune.gearing(), ticks[place]) == (start + place) * notches_per_table
-  }
+  require is_one_turn(tune.gearing(), layer, start, ticks)
 
   spec room = thinning.capacity(tune.limit, tune.gearing(), start)
   claim tune.rhythm.bar.places().count(place => tune.hit_at(layer, ticks[place]) is not none)
@@ -236,10 +243,7 @@ pub proof fn the_card_never_changes_the_count(
 ) {
   require one.pace == other.pace, one.limit == other.limit
   require one.rhythm.bar == other.rhythm.bar, one.rhythm.tables == other.rhythm.tables
-  require start % one.table_count() == 0, ticks.size == one.table_count()
-  require every place in one.rhythm.bar.places() {
-    layer.position(one.gearing(), ticks[place]) == (start + place) * notches_per_table
-  }
+  require is_one_turn(one.gearing(), layer, start, ticks)
 
   claim one.rhythm.bar.places().count(place => one.hit_at(layer, ticks[place]) is not none)
     == other.rhythm.bar.places().count(place => other.hit_at(layer, ticks[place]) is not none)

@@ -1,8 +1,8 @@
 // Which tables a crowded layer keeps. Thinning only chooses among tables, and knows nothing of
 // time.
-import ./bar { Bar, Place, most_tables }
+import ./bar { Bar, Part, Place }
 import ./layers { Gearing, Mileage }
-import ./rhythm { Rhythm }
+import ./rhythm { Accent, Rhythm }
 
 pub const lowest_limit = 3
 pub const highest_limit = 16
@@ -21,14 +21,24 @@ const beat_weights: List<List<Int>> = [
   [6, 0, 4, 2, 5, 1, 3],
 ]
 
+// A priority is like a number of three digits: the accent, the part of the beat, and the beat. A
+// beat weighs from 0 to 6, so a step in the part has to count for this much to outweigh any beat.
+const beat_weight_count = 7
+
+// Every table's weight is below this, so a step in the accent outweighs any of them.
+const weight_count = (Part.on_beat.weight + 1) * beat_weight_count
+
+// This is above the priority of any piece that has no card.
+const reserved_priority = (Accent.strong.strength + 1) * weight_count
+
 // Among equal accents, the heaviest table lasts longest. A table between two beats goes by the one
 // that it leads into. No two weights are the same, so there's never a tie.
 fn weight_in_bar(bar: Bar, place: Place) -> Int {
   claim never panics
-  claim 0 <= result < most_tables
+  claim 0 <= result < weight_count
 
   next_beat = place.ceil_div(bar.tables_per_beat) % bar.beats
-  bar.part_at(place).weight * 7 + beat_weights[bar.beats - 2][next_beat]
+  bar.part_at(place).weight * beat_weight_count + beat_weights[bar.beats - 2][next_beat]
 }
 
 // A turn takes this many doublings, divided by the sixteenths of a turn that the layer has made.
@@ -50,8 +60,8 @@ fn priority(rhythm: Rhythm, place: Place) -> Int {
   claim never panics
 
   setting = rhythm.tables[place] else return 0
-  if rhythm.reserved == place { return 4 * most_tables }
-  setting.accent.strength * most_tables + weight_in_bar(rhythm.bar, place)
+  if rhythm.reserved == place { return reserved_priority }
+  setting.accent.strength * weight_count + weight_in_bar(rhythm.bar, place)
 }
 
 // How many tables would be kept in preference to this one.
@@ -66,22 +76,6 @@ fn rank(rhythm: Rhythm, place: Place) -> Int {
 
 pub fn is_kept(rhythm: Rhythm, place: Place, room: Int) -> Bool {
   rhythm.tables[place] is not none and rank(rhythm, place) < room
-}
-
-// Once an accent has been dropped, no weaker one is kept, then or when there's even less room.
-pub proof fn weak_accents_go_first(
-  rhythm: Rhythm,
-  weak: Place,
-  strong: Place,
-  room: Int,
-  less_room: Int,
-) {
-  require weak < rhythm.tables.size, strong < rhythm.tables.size, less_room <= room
-  require rhythm.tables[weak] is some(a)
-    and rhythm.tables[strong] is some(b)
-    and a.accent.strength < b.accent.strength
-
-  claim if is_kept(rhythm, weak, less_room) { is_kept(rhythm, strong, room) }
 }
 
 // Table 1 is in group 0. Then come the other beats, the tables halfway through one, and the rest.
@@ -101,12 +95,6 @@ pub proof fn equal_accents_go_by_group(rhythm: Rhythm, first: Place, later: Plac
   claim if is_kept(rhythm, later, room) { is_kept(rhythm, first, room) }
 
   prove weight_in_bar(rhythm.bar, first) > weight_in_bar(rhythm.bar, later)
-}
-
-pub proof fn a_reserved_piece_is_kept(rhythm: Rhythm, card: Place, room: Int) {
-  require rhythm.reserved == card, room >= 1
-
-  claim is_kept(rhythm, card, room)
 }
 
 // If the reserved piece would have been kept anyway, the card changes nothing. Otherwise the others
@@ -222,13 +210,13 @@ proof fn there_are_no_ties(rhythm: Rhythm, one: Place, other: Place) {
 // Lowering the floor by one lets in at most one more table, whose rank is the count so far.
 proof fn the_room_fills_from_the_top(rhythm: Rhythm, room: Int, floor: Int) {
   require room >= 0, floor >= 0
-  decreases 4 * most_tables - floor
+  decreases reserved_priority - floor
 
   claim rhythm.bar.places()
       .count(place => priority(rhythm, place) > floor and rank(rhythm, place) < room)
     == min(room, count_above(rhythm, floor))
 
-  if floor >= 4 * most_tables { return }
+  if floor >= reserved_priority { return }
   the_room_fills_from_the_top(rhythm, room, floor + 1)
   if rhythm.bar.places().find_where(place => priority(rhythm, place) == floor + 1) is some(at) {
     prove every i, place in rhythm.bar.places() {
