@@ -1,7 +1,7 @@
 #!/usr/bin/env node
 // Pauses the built page in ways that a page test can't: by phone calls, and by bursts of presses.
 import { check } from "./support/checks.mjs"
-import { briskRush as rush, onePlate } from "./support/tunes.mjs"
+import { briskRush as rush, linkTo, onePlate } from "./support/tunes.mjs"
 
 // This runs in the tab.
 async function takePhoneCalls() {
@@ -64,6 +64,22 @@ check("wherever an interruption falls, it pauses, and no hit is lost or doubled"
     await expectAsRehearsed(sound, rehearsed)
   }
   expect(sound.struck.length > 50, `only ${sound.struck.length} hits were struck`)
+})
+
+// A short bar's ticks are far apart, so the new rhythm has hits before the old one's next tick.
+const shortBar = linkTo("2x2_p3------.brisk.16")
+
+check("a call just after a change takes back the new rhythm's notes too", shortBar, async () => {
+  const sound = controlSound()
+  for (let call = 0; call < 12; call++) {
+    await click("Start the room")
+    await sound.become("running")
+    sound.run(0.113)
+    await click("Dinner rush")
+    await sound.become("interrupted")
+    expect(sound.queued.length === 0, `a note is left over after call ${call}`)
+    document.querySelector("[aria-label=Undo]").click()
+  }
 })
 
 check("after two clicks on Pause at once, the sound goes on and the room turns", rush, async () => {
